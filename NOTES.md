@@ -1,0 +1,13 @@
+# Notes
+
+## Open questions
+- **How should an array know its own pieces?** SPEC.md doesn't say, and Stet has no addresses or global counters. Each array draws a random UUID, so a program has to grant the package `Random`. Names that callers choose would need no grant, but two callers could choose the same one.
+- **Should dropping a piece be a compile error?** It isn't one, since a worker that holds a piece could then call nothing that fails without catching it. The piece's positions stay out, and the array can't be recovered.
+
+## Rules that must always hold
+1. No position is ever out in two pieces at once.
+2. A selection that's inside the array and touches nothing that's out is always lent, however it interleaves with other loans.
+3. A refusal for a clash names a position that was asked for and is out, and no refusal changes or loses anything.
+4. Every item goes back to the position that it came from, however its piece was divided, and in whatever order the parts return.
+5. A piece is accepted by the array that lent it, and by no other.
+6. The whole array can be recovered when every position is back, and only then.
