@@ -1,0 +1,58 @@
+// Lemmas for the arithmetic of strides.
+
+part of stride
+
+// Only a factor's remainder matters to the remainder of the whole.
+proof fn factor_reduces(offset: Int, a: Int, b: Int, modulus: Int) {
+  require offset >= 0, a >= 0, b >= 0, modulus >= 1
+  claim (offset + a * b) % modulus == (offset + a * (b % modulus)) % modulus
+
+  reduced = offset + a * (b % modulus)
+  multiply_both_sides(b, b / modulus * modulus + b % modulus, a)
+  division_is_unique(
+    offset + a * b,
+    modulus,
+    reduced / modulus + a * (b / modulus),
+    reduced % modulus,
+  )
+}
+
+// Each answer to the problem of `steps_to_multiple` gives an answer to the smaller problem.
+proof fn steps_give_laps(offset: Int, step: Int, modulus: Int, count: Int) {
+  require offset >= 0, step >= 1, 0 <= count < modulus
+  require offset % modulus != 0, reaches(offset, step, modulus, count)
+
+  spec gap = modulus - offset % modulus
+  spec laps = count * step / modulus
+  claim 0 <= laps < step and gap + laps * modulus == count * step
+  claim reaches(gap, modulus % step, step, laps)
+
+  division_is_unique(
+    count * step,
+    modulus,
+    (offset + count * step) / modulus - offset / modulus - 1,
+    gap,
+  )
+  scaling_keeps_order(count, modulus, step)
+  quotient_bound(count * step, modulus, step)
+  index_splits(count, 0, step)
+  factor_reduces(gap, laps, modulus, step)
+}
+
+// Each answer to the smaller problem gives an answer to the original one.
+proof fn laps_give_steps(offset: Int, step: Int, modulus: Int, laps: Int) {
+  require offset >= 0, modulus >= 1, 0 <= laps < step, offset % modulus != 0
+
+  spec gap = modulus - offset % modulus
+  spec count = (gap + laps * modulus) / step
+
+  require reaches(gap, modulus % step, step, laps)
+
+  claim 0 <= count < modulus and gap + laps * modulus == count * step
+  claim reaches(offset, step, modulus, count)
+
+  factor_reduces(gap, laps, modulus, step)
+  scaling_keeps_order(laps, step, modulus)
+  quotient_bound(gap + laps * modulus, step, modulus)
+  division_is_unique(offset + count * step, modulus, offset / modulus + 1 + laps, 0)
+}
