@@ -24,6 +24,23 @@ pub spec fn Stride.has(self, position: Int) -> Bool {
   position >= @start and (position - @start) % @step == 0 and (position - @start) / @step < @size
 }
 
+pub fn Stride.at(self, index: Int) -> Size {
+  require 0 <= index < @size
+  claim result == @list()[index]
+
+  proof scaling_keeps_order(index, @size - 1, @step)
+  @start + index * @step
+}
+
+// The positions in order.
+pub spec fn Stride.list(self) -> [Int] {
+  opaque
+
+  claim result.size == @size
+
+  range_list(0, @size).map(index => @start + index * @step)
+}
+
 // Returns the lowest position that both strides have. It visits none of their positions, and takes
 // time in proportion to the logarithm of the steps.
 pub fn Stride.first_shared(self, other: Stride) -> Size? {

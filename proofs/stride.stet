@@ -56,3 +56,27 @@ proof fn laps_give_steps(offset: Int, step: Int, modulus: Int, laps: Int) {
   quotient_bound(gap + laps * modulus, step, modulus)
   division_is_unique(offset + count * step, modulus, offset / modulus + 1 + laps, 0)
 }
+
+// A stride's list has just the stride's positions, in rising order.
+pub proof fn lists_its_positions(stride: Stride) {
+  spec list = stride.list()
+  claim every position: Int { list.has(position) == stride.has(position) }
+  claim every j in 0..list.size {
+    every i in 0..j { list[i] < list[j] }
+  }
+
+  prove every i in 0..list.size { list[i] == stride.start + i * stride.step } by {
+    unfold stride.list()
+  }
+
+  prove every i in 0..list.size { stride.has(list[i]) } by { index_splits(i, 0, stride.step) }
+  prove every position: Int {
+    if stride.has(position) { list[(position - stride.start) / stride.step] == position }
+  }
+
+  prove every j in 0..list.size {
+    every i in 0..j { list[i] < list[j] }
+  } by {
+    scaling_keeps_order(i, j, stride.step)
+  }
+}

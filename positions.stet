@@ -1,0 +1,66 @@
+// The positions that a piece's items came from.
+
+import ./stride { Stride, lists_its_positions }
+
+must only panic explicitly
+
+// Positions in some order, with none twice. A stride takes the same room however long it is.
+pub type Positions { form: Form }
+  claim has_no_repeats(@form.list())
+
+type Form = strided(Stride) | listed(List<Size>)
+
+pub fn Positions.strided(stride: Stride) -> Positions {
+  claim result.list() == stride.list() and result.stride() == stride
+
+  proof lists_its_positions(stride)
+  Positions { form: :strided(stride) }
+}
+
+pub fn Positions.listed(take list: List<Size>) -> Positions {
+  proved require has_no_repeats(list)
+  claim result.list() == old list
+
+  Positions { form: :listed(list) }
+}
+
+pub fn Positions.size(self) -> Size {
+  claim result == @list().size
+
+  match @form {
+    :strided(stride) => stride.size
+    :listed(list) => list.size
+  }
+}
+
+pub fn Positions.at(self, index: Int) -> Size {
+  require 0 <= index < @size()
+  claim result == @list()[index]
+
+  match @form {
+    :strided(stride) => stride.at(index)
+    :listed(list) => list[index]
+  }
+}
+
+// Returns the positions as a stride, unless they're kept as a list.
+pub fn Positions.stride(self) -> Stride? {
+  claim if result is some(stride) { @list() == stride.list() }
+
+  if @form is :strided(stride) { stride } else { none }
+}
+
+pub spec fn Positions.list(self) -> [Int] { @form.list() }
+
+spec fn Form.list(self) -> [Int] {
+  match self {
+    :strided(stride) => stride.list()
+    :listed(list) => list
+  }
+}
+
+pub spec fn has_no_repeats(list: [Int]) -> Bool {
+  every j in 0..list.size {
+    every i in 0..j { list[i] != list[j] }
+  }
+}

@@ -1,0 +1,148 @@
+// What a caller asks for, and why it may be refused.
+
+import ./positions { Positions, has_no_repeats }
+import ./stride { Step, Stride, lists_its_positions }
+
+must only panic explicitly
+
+// Some positions of an array. Nothing is checked until the selection is used.
+pub type Selection = strided(Strided) | listed(List<Int>)
+
+// If there's no end, the selection runs to the end of whatever it's used on.
+pub data Strided { start: Int, end: Int?, step: Int }
+
+// Selects the positions from start up to end, which is left out.
+pub fn Selection.range(start: Int, end: Int) -> Selection {
+  :strided(Strided { start, end, step: 1 })
+}
+
+// Selects start, start + step, start + 2 * step and so on, up to end, which is left out. Without an
+// end, it runs to the end of the array, and is empty if it starts there or later.
+pub fn Selection.every_nth(step: Int, start: Int = 0, end: Int? = none) -> Selection {
+  :strided(Strided { start, end, step })
+}
+
+// Selects these positions, in this order.
+pub fn Selection.positions(take positions: List<Int>) -> Selection { :listed(positions) }
+
+// Why a selection can't be had.
+pub type Refusal = out_of_bounds(Int) | repeated(Int) | bad_step(Int) | ends_before_start
+
+Refusal is Shown {
+  fn text(self) -> Text {
+    match self {
+      :out_of_bounds(position) => "position {position} is out of bounds"
+      :repeated(position) => "position {position} is listed more than once"
+      :bad_step(step) => "a step has to be at least 1, and this one is {step}"
+      :ends_before_start => "the selection ends before it starts"
+    }
+  }
+}
+
+// Returns the positions that a selection stands for, among `size` items.
+internal fn resolve(selection: Selection, size: Size) -> Positions fails Refusal {
+  claim succeeds == selection.fits(size)
+  claim if succeeds { selection.is_listed_by(result.list(), size) }
+  claim if succeeds {
+    every position in result.list() { 0 <= position < size }
+  }
+
+  claim if fails reason { selection.has_flaw(reason, size) }
+
+  match selection {
+    :strided(strided) => {
+      stride = resolve_strided(strided, size)
+      proof lists_its_positions(stride)
+      Positions.strided(stride)
+    }
+    :listed(list) => resolve_listed(list, size)
+  }
+}
+
+fn resolve_strided(strided: Strided, size: Size) -> Stride fails Refusal {
+  spec selection = Selection.strided(strided)
+  claim succeeds == selection.fits(size)
+  claim if succeeds {
+    every position: Int { result.has(position) == selection.has(position, size) }
+  }
+
+  claim if fails reason { selection.has_flaw(reason, size) }
+
+  step = Step.of(strided.step) else fail :bad_step(strided.step)
+  start = strided.start
+  if strided.end is some(given) and given < start { fail :ends_before_start }
+  end = strided.end else size
+  if end <= start { return Stride(0, 0) }
+  prove selection.has(start, size)
+  if not 0 <= start < size { fail :out_of_bounds(start) }
+  if end <= size { return Stride(start, end, step) }
+
+  // An end that's past the array does no harm if the stride steps over all that lies between.
+  inside = Stride(start, size, step)
+  next = start + i128(inside.size) * step
+  prove if next < end { selection.has(next, size) }
+  if next < end { fail :out_of_bounds(Int(next)) }
+  inside
+}
+
+fn resolve_listed(list: [Int], size: Size) -> Positions fails Refusal {
+  claim succeeds == (has_no_repeats(list) and every position in list { 0 <= position < size })
+  claim if succeeds { result.list() == list }
+  claim if fails reason { Selection.listed(list).has_flaw(reason, size) }
+
+  var checked = List<Size>(), seen = Set<Int>()
+  for index, position in list {
+    invariant checked == list[..index] and has_no_repeats(checked)
+    invariant every earlier in checked { earlier < size }
+    invariant every earlier: Int { seen.has(earlier) == list[..index].has(earlier) }
+
+    if not 0 <= position < size { fail :out_of_bounds(position) }
+    if not seen.add(position) { fail :repeated(position) }
+    checked.push(position)
+  }
+
+  Positions.listed(checked)
+}
+
+// These definitions say what a selection means, when it's used on `size` items.
+
+pub spec fn Selection.has(self, position: Int, size: Int) -> Bool {
+  match self {
+    :strided(Strided { start, end, step }) =>
+      step >= 1 and start <= position < (end else size) and (position - start) % step == 0
+    :listed(list) => list.has(position)
+  }
+}
+
+// Whether the selection is well formed, and all of its positions exist.
+pub spec fn Selection.fits(self, size: Int) -> Bool {
+  is_well_formed = match self {
+    :strided(Strided { start, end, step }) => step >= 1 and start <= (end else start)
+    :listed(list) => has_no_repeats(list)
+  }
+
+  is_well_formed and every position: Int {
+    if @has(position, size) { 0 <= position < size }
+  }
+}
+
+// Whether these are the selection's positions, in its order.
+pub spec fn Selection.is_listed_by(self, positions: [Int], size: Int) -> Bool {
+  is_in_order = match self {
+    :strided(_) => every i in 1..positions.size { positions[i - 1] < positions[i] }
+    :listed(list) => positions == list
+  }
+
+  is_in_order and every position: Int { positions.has(position) == @has(position, size) }
+}
+
+// Whether a reason says something true of the selection itself.
+pub spec fn Selection.has_flaw(self, reason: Refusal, size: Int) -> Bool {
+  match reason {
+    :out_of_bounds(position) => @has(position, size) and not 0 <= position < size
+    :repeated(position) => self is :listed(list) and list.count_of(position) > 1
+    :bad_step(step) => self is :strided(strided) and strided.step == step and step < 1
+    :ends_before_start =>
+      self is :strided(strided) and strided.end is some(end) and end < strided.start
+  }
+}

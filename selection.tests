@@ -1,0 +1,57 @@
+// Returns the positions that a selection stands for in an array of ten items.
+fn among_ten(selection: Selection) -> List<Int> {
+  positions = resolve(selection, 10)
+  List.filled_by(positions.size(), index => Int(positions.at(index)))
+}
+
+test "a range leaves out its end" { expect among_ten(Selection.range(7, 10)) == [7, 8, 9] }
+
+test "every nth item runs to the end of the array, unless it's given an end" {
+  expect among_ten(Selection.every_nth(3)) == [0, 3, 6, 9]
+  expect among_ten(Selection.every_nth(3, start: 2)) == [2, 5, 8]
+  expect among_ten(Selection.every_nth(3, start: 2, end: 8)) == [2, 5]
+}
+
+test "a list keeps its order" {
+  expect among_ten(Selection.positions([9, 0, 4])) == [9, 0, 4]
+}
+
+test "a selection of nothing is allowed, wherever it is" {
+  expect among_ten(Selection.range(4, 4)) == []
+  expect among_ten(Selection.range(-3, -3)) == []
+  expect among_ten(Selection.every_nth(16, start: 12)) == []
+  expect among_ten(Selection.positions([])) == []
+}
+
+test "an end may be past the array if no selected position is" {
+  expect among_ten(Selection.every_nth(4, end: 12)) == [0, 4, 8]
+  expect among_ten(Selection.every_nth(4, end: 13)) fails :out_of_bounds(12)
+}
+
+test "a refusal names the first position that doesn't exist" {
+  expect among_ten(Selection.range(8, 15)) fails :out_of_bounds(10)
+  expect among_ten(Selection.range(11, 15)) fails :out_of_bounds(11)
+  expect among_ten(Selection.every_nth(2, start: -2)) fails :out_of_bounds(-2)
+  expect among_ten(Selection.positions([3, 10, -1])) fails :out_of_bounds(10)
+}
+
+test "a malformed selection is refused" {
+  expect among_ten(Selection.positions([3, 5, 3])) fails :repeated(3)
+  expect among_ten(Selection.every_nth(0)) fails :bad_step(0)
+  expect among_ten(Selection.every_nth(-1, start: 9)) fails :bad_step(-1)
+  expect among_ten(Selection.range(5, 4)) fails :ends_before_start
+}
+
+test "extreme numbers don't overflow" {
+  (least, most) = (Int.min_value(), Int.max_value())
+  expect among_ten(Selection.every_nth(most, start: 3, end: most)) == [3]
+  expect among_ten(Selection.every_nth(most - 1, end: most)) fails :out_of_bounds(most - 1)
+  expect among_ten(Selection.range(least, most)) fails :out_of_bounds(least)
+}
+
+test "each refusal explains itself" {
+  expect "{Refusal.out_of_bounds(10)}" == "position 10 is out of bounds"
+  expect "{Refusal.repeated(3)}" == "position 3 is listed more than once"
+  expect "{Refusal.bad_step(0)}" == "a step has to be at least 1, and this one is 0"
+  expect "{Refusal.ends_before_start}" == "the selection ends before it starts"
+}
