@@ -26,11 +26,17 @@ pub fn Selection.every_nth(step: Int, start: Int = 0, end: Int? = none) -> Selec
 pub fn Selection.positions(take positions: List<Int>) -> Selection { :listed(positions) }
 
 // Why a selection can't be had.
-pub type Refusal = out_of_bounds(Int) | repeated(Int) | bad_step(Int) | ends_before_start
+pub type Refusal =
+  | already_out(Int)
+  | out_of_bounds(Int)
+  | repeated(Int)
+  | bad_step(Int)
+  | ends_before_start
 
 Refusal is Shown {
   fn text(self) -> Text {
     match self {
+      :already_out(position) => "position {position} is already out in another piece"
       :out_of_bounds(position) => "position {position} is out of bounds"
       :repeated(position) => "position {position} is listed more than once"
       :bad_step(step) => "a step has to be at least 1, and this one is {step}"
@@ -139,6 +145,7 @@ pub spec fn Selection.is_listed_by(self, positions: [Int], size: Int) -> Bool {
 // Whether a reason says something true of the selection itself.
 pub spec fn Selection.has_flaw(self, reason: Refusal, size: Int) -> Bool {
   match reason {
+    :already_out(_) => false
     :out_of_bounds(position) => @has(position, size) and not 0 <= position < size
     :repeated(position) => self is :listed(list) and list.count_of(position) > 1
     :bad_step(step) => self is :strided(strided) and strided.step == step and step < 1

@@ -50,6 +50,7 @@ test "extreme numbers don't overflow" {
 }
 
 test "each refusal explains itself" {
+  expect "{Refusal.already_out(9)}" == "position 9 is already out in another piece"
   expect "{Refusal.out_of_bounds(10)}" == "position 10 is out of bounds"
   expect "{Refusal.repeated(3)}" == "position 3 is listed more than once"
   expect "{Refusal.bad_step(0)}" == "a step has to be at least 1, and this one is 0"

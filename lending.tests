@@ -1,0 +1,101 @@
+// Each item is ten times its position.
+fn tens(size: Size) -> LendingArray<Int> {
+  LendingArray(List.filled_by(size, position => position * 10))
+}
+
+test "a piece's changes come back at the positions that it was lent from" {
+  var array = tens(6)
+  var piece = array.lend(Selection.positions([4, 1]))
+  expect piece.items() == [40, 10] and piece.position(0) == 4 and piece.position(1) == 1
+  for edit item in piece.items() { item += 1 }
+  array.give_back(piece)
+  expect array.recover() == [0, 11, 20, 30, 41, 50]
+}
+
+test "items that are home can be read and changed while others are out" {
+  var array = tens(3)
+  piece = array.lend(Selection.range(1, 2))
+  expect array.get(1) is none and array.is_out(1) and array.out_count == 1 and array.size() == 3
+  expect array.get(3) is none and not array.is_out(3) and not array.is_out(-1)
+  if edit array.get(2) is some(item) { item += 5 }
+  array.give_back(piece)
+  expect array.recover() == [0, 10, 25]
+}
+
+test "selections that interleave are all lent, and come back in any order" {
+  var array = tens(12)
+  evens = array.lend(Selection.every_nth(2))
+  ones = array.lend(Selection.every_nth(4, start: 1))
+  rest = array.lend(Selection.positions([11, 3, 7]))
+  expect array.out_count == 12
+  array.give_back(ones)
+  array.give_back(evens)
+  array.give_back(rest)
+  expect array.recover() == tens(12).recover()
+}
+
+test "a clash is refused with a position that's shared, and takes nothing" {
+  var array = tens(30)
+  piece = array.lend(Selection.every_nth(4, start: 1))
+  expect array.lend(Selection.every_nth(6, start: 3)) fails :already_out(9)
+  expect array.lend(Selection.range(2, 8)) fails :already_out(5)
+  expect array.lend(Selection.positions([0, 13, 1])) fails :already_out(13)
+  expect array.lend(Selection.positions([0, 30])) fails :out_of_bounds(30)
+  expect array.out_count == piece.size()
+
+  array.give_back(piece)
+  expect array.lend(Selection.every_nth(6, start: 3)).items() == [30, 90, 150, 210, 270]
+}
+
+test "an array refuses another's piece, even one that would fit, and hands it back" {
+  var lender = tens(4), twin = tens(4)
+  piece = lender.lend(Selection.range(0, 2))
+  _ = twin.lend(Selection.range(0, 2))
+  expect lender.is_lender_of(piece) and not twin.is_lender_of(piece)
+
+  twin.give_back(piece) catch refused {
+    expect "{refused}" == "the piece was lent by another array"
+    lender.give_back(refused.piece)
+  }
+
+  expect twin.out_count == 2
+  expect lender.recover() == [0, 10, 20, 30]
+}
+
+test "an array with a position out isn't recovered, and is handed back" {
+  var array = tens(4)
+  piece = array.lend(Selection.positions([3, 2]))
+  _ = array.recover() catch refused {
+    expect "{refused}" == "position 2 is still out"
+    var kept = refused.array
+    kept.give_back(piece)
+    expect kept.recover() == [0, 10, 20, 30]
+    return
+  }
+
+  panic("the array was recovered too soon")
+}
+
+test "an empty piece holds nothing up" {
+  var array = tens(each(0, 3))
+  array.give_back(array.lend(Selection.range(0, 0)))
+  _ = array.lend(Selection.positions([]))
+  expect array.recover() succeeds
+}
+
+unique type Ticket { holder: Text }
+
+test "items that can't be copied are lent" {
+  var array = LendingArray<Ticket>.new([Ticket { holder: "Ann" }, Ticket { holder: "Bo" }])
+  var piece = array.lend(Selection.range(1, 2))
+  piece.items()[0].holder.add("b")
+  array.give_back(piece)
+  expect array.recover().map(ticket => ticket.holder) == ["Ann", "Bob"]
+}
+
+test "an item that is none isn't mistaken for one that's out" {
+  var array = LendingArray<Int?>.new([none, 1])
+  expect not array.is_out(0)
+  array.give_back(array.lend(Selection.range(0, 2)))
+  expect array.recover() == [none, 1]
+}

@@ -1,0 +1,43 @@
+// The items that a worker owns, with a record of where they belong.
+
+import uuid { Uuid }
+import ./positions { Positions }
+
+must only panic explicitly
+
+// Some items that have been moved out of an array. A piece can't be copied, so it can't be given
+// back twice. If it's dropped, its positions stay out for good.
+pub unique type Piece<T: Owned> {
+  internal readonly lender: Uuid,
+  internal readonly positions: Positions,
+  internal readonly contents: List<T>,
+}
+  claim @contents.size == @positions.list().size
+
+internal fn Piece.new(lender: Uuid, take positions: Positions, take contents: List<T>) -> Piece<T> {
+  proved require contents.size == positions.list().size
+
+  Piece { lender, positions, contents }
+}
+
+internal fn Piece.into_parts(take self) -> (Positions, List<T>) {
+  Piece { positions, contents, .. } = take self
+  (positions, contents)
+}
+
+pub fn Piece.size(self) -> Size { @contents.size }
+
+// Returns the items, which can be changed in place. Whatever is at an index when the piece is given
+// back goes to that index's position.
+pub fn Piece.items(self) -> edit [T] { @contents[..] }
+
+// Returns the position in the array of the item at this index.
+pub fn Piece.position(self, index: Int) -> Size {
+  require 0 <= index < @size()
+  claim result == @places()[index]
+
+  @positions.at(index)
+}
+
+// The position of each item, in order.
+pub spec fn Piece.places(self) -> [Int] { @positions.list() }
