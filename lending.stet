@@ -4,16 +4,17 @@
 pub module
 
 import uuid { Uuid }
+import ./ledger { Ledger }
 import ./piece as pieces
 import ./positions { Positions }
 import ./selection as selections
+import ./stride { lists_its_positions }
 
 must only panic explicitly
 
-pub type Strided = selections.Strided
-
 pub type Piece<T: Owned> = pieces.Piece<T>
 pub type Selection = selections.Selection
+pub type Strided = selections.Strided
 pub type Refusal = selections.Refusal
 
 // An array can't be copied, since the copy would accept the original's pieces.
@@ -22,6 +23,7 @@ pub unique type LendingArray<T: Owned> {
 
   // A slot is empty while its position is out.
   slots: List<T?>,
+  ledger: Ledger,
   pub readonly out_count: Size,
 }
   claim @out_count == @slots.count(slot => slot is none)
@@ -41,13 +43,13 @@ StillOut<T: Owned> is Shown {
 }
 
 pub fn LendingArray.new(take items: List<T>) -> LendingArray<T> uses Random {
-  claim result.size() == old items.size and result.out_count == 0
+  claim result.size() == old items.size and result.out_count == 0 and result.is_valid()
   claim every position, item in old items { identical(result.get(position), some(item)) }
 
   var slots = List<T?>()
   slots.reserve_exact(items.size)
   for item in take items { slots.push(some(item)) }
-  LendingArray { id: uuid.v4(Random.bytes(16)), slots, out_count: 0 }
+  LendingArray { id: uuid.v4(Random.bytes(16)), slots, ledger: Ledger(), out_count: 0 }
 }
 
 // Returns the number of positions, including those that are out.
@@ -83,28 +85,71 @@ pub fn LendingArray.lend(edit self, selection: Selection) -> Piece<T> fails Refu
     has_moved(old @slots, @slots, result.places(), result.contents)
   }
 
+  // The array now awaits the new piece, as well as all that it did before.
+  claim if succeeds and (old self).is_valid() { @is_valid() and @awaits(result) }
+  claim every other: Piece<T> {
+    if (old self).awaits(other) { @awaits(other) }
+  }
+
   positions = @free_positions(selection)
   items = move_out(edit @slots, positions)
+  proof count_range(@slots, slot => slot is none)
   @out_count += items.size
-  Piece(@id, positions, items)
+  Piece(@id, @ledger.open(positions, @slots.size), positions, items)
+}
+
+// Returns why `lend` would refuse a selection, or none if it wouldn't. Nothing is moved.
+pub fn LendingArray.refusal(self, selection: Selection) -> Refusal? {
+  claim if @is_valid() { (result is none) == @can_lend(selection) }
+  claim if result is some(reason) { @is_refused_for(selection, reason) }
+
+  _ = @free_positions(selection) catch reason { return reason }
+  none
 }
 
 // Returns the positions that a selection stands for, if they can all be lent.
 fn LendingArray.free_positions(self, selection: Selection) -> Positions fails Refusal {
-  claim succeeds == @can_lend(selection)
+  claim if @is_valid() { succeeds == @can_lend(selection) }
   claim if fails reason { @is_refused_for(selection, reason) }
-  claim if succeeds { selection.is_listed_by(result.list(), @size()) }
   claim if succeeds {
-    every position in result.list() { @get(position) is not none }
+    selection.fits(@size()) and selection.is_listed_by(result.list(), @size())
   }
 
   positions = selections.resolve(selection, @size())
-  for index in 0..positions.size() {
-    position = positions.at(index)
-    if @is_out(position) { fail :already_out(position) }
+  if @first_out(positions) is some(position) { fail :already_out(position) }
+  positions
+}
+
+// Returns the first of these positions that's out.
+fn LendingArray.first_out(self, positions: Positions) -> Size? {
+  claim if result is some(position) { positions.list().has(position) and @is_out(position) }
+  claim if @is_valid() and result is none {
+    every position in positions.list() { not @is_out(position) }
   }
 
-  positions
+  for index in @free_prefix(positions)..positions.size() {
+    position = positions.at(index)
+    if @is_out(position) { return position }
+  }
+
+  none
+}
+
+// Returns how many of these positions, from the first, arithmetic alone shows not to be out. If the
+// loans are strides and none is partly back, that's all of them, or else the next one is a clash.
+fn LendingArray.free_prefix(self, positions: Positions) -> Size {
+  claim result <= positions.list().size
+  claim if @is_valid() {
+    every index in 0..result { not @is_out(positions.list()[index]) }
+  }
+
+  stride = positions.stride() else return 0
+
+  // Comparing a short stride with each of many loans is slower than looking at its slots.
+  if stride.size < @ledger.loan_count() { return 0 }
+
+  proof lists_its_positions(stride)
+  if @ledger.first_shared(stride) is some(shared) { stride.index_of(shared) } else { stride.size }
 }
 
 // Puts each of a piece's items at its position.
@@ -120,10 +165,18 @@ pub fn LendingArray.give_back(edit self, take piece: Piece<T>) fails ForeignPiec
 
   claim @id == old @id and @size() == (old self).size()
 
+  // The array still awaits every piece that has no position in common with this one.
+  claim if (old self).is_valid() and (old self).awaits(old piece) {
+    @is_valid() and every other: Piece<T> {
+      if (old self).awaits(other) and other.is_apart_from(old piece) { @awaits(other) }
+    }
+  }
+
   if not @is_lender_of(piece) { fail ForeignPiece { piece } }
-  (positions, items) = piece.into_parts()
+  (loan, positions, items) = piece.into_parts()
   move_in(edit @slots, positions, items)
   @out_count -= positions.size()
+  @ledger.settle(loan, positions)
 }
 
 pub fn LendingArray.is_lender_of(self, piece: Piece<T>) -> Bool { piece.lender == @id }
@@ -185,6 +238,20 @@ fn move_in<T: Owned>(edit slots: [T?], positions: Positions, take items: List<T>
 }
 
 // The claims above are written in terms of these definitions.
+
+// Whether the ledger knows of every position that's out, so that arithmetic can't miss a clash.
+pub spec fn LendingArray.is_valid(self) -> Bool {
+  @ledger.is_valid() and every position in 0..@size() {
+    if @is_out(position) { @ledger.covers(position) }
+  }
+}
+
+// Whether a piece is this array's, and all of its positions are out under its loan.
+pub spec fn LendingArray.awaits(self, piece: Piece<T>) -> Bool {
+  @is_lender_of(piece) and every place in piece.places() {
+    0 <= place < @size() and @is_out(place) and @ledger.awaits(piece.loan, place)
+  }
+}
 
 // Whether a selection is inside the array, and touches nothing that's out.
 pub spec fn LendingArray.can_lend(self, selection: Selection) -> Bool {

@@ -99,3 +99,33 @@ test "an item that is none isn't mistaken for one that's out" {
   array.give_back(array.lend(Selection.range(0, 2)))
   expect array.recover() == [none, 1]
 }
+
+test "a refusal can be asked for without lending anything" {
+  var array = tens(30)
+  _ = array.lend(Selection.every_nth(4, start: 1))
+  expect array.refusal(Selection.every_nth(6, start: 3)) == :already_out(9)
+  expect array.refusal(Selection.every_nth(6)) is none and array.out_count == 8
+}
+
+test "arithmetic alone clears a stride, or leads straight to its first clash" {
+  var array = tens(1000)
+  _ = array.lend(Selection.every_nth(6, start: 501))
+  _ = array.lend(Selection.every_nth(6, start: 305))
+  expect array.free_prefix(selections.resolve(Selection.every_nth(2), 1000)) == 500
+  expect array.free_prefix(selections.resolve(Selection.every_nth(100, start: 1), 1000)) == 4
+  expect array.refusal(Selection.every_nth(100, start: 1)) == :already_out(401)
+}
+
+test "a stride may pass between the positions of a list" {
+  var array = tens(10)
+  _ = array.lend(Selection.positions([7, 1]))
+  expect array.refusal(Selection.every_nth(2)) is none
+  expect array.refusal(Selection.range(2, 10)) == :already_out(7)
+}
+
+test "loans that come and go leave nothing in the ledger" {
+  var array = tens(10)
+  _ = array.lend(Selection.range(9, 10))
+  for end in 0..9 { array.give_back(array.lend(Selection.range(0, end))) }
+  expect array.ledger.loan_count() == 1
+}

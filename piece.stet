@@ -1,6 +1,7 @@
 // The items that a worker owns, with a record of where they belong.
 
 import uuid { Uuid }
+import ./ledger { LoanNumber }
 import ./positions { Positions }
 
 must only panic explicitly
@@ -9,20 +10,26 @@ must only panic explicitly
 // back twice. If it's dropped, its positions stay out for good.
 pub unique type Piece<T: Owned> {
   internal readonly lender: Uuid,
+  internal readonly loan: LoanNumber,
   internal readonly positions: Positions,
   internal readonly contents: List<T>,
 }
   claim @contents.size == @positions.list().size
 
-internal fn Piece.new(lender: Uuid, take positions: Positions, take contents: List<T>) -> Piece<T> {
+internal fn Piece.new(
+  lender: Uuid,
+  loan: LoanNumber,
+  take positions: Positions,
+  take contents: List<T>,
+) -> Piece<T> {
   proved require contents.size == positions.list().size
 
-  Piece { lender, positions, contents }
+  Piece { lender, loan, positions, contents }
 }
 
-internal fn Piece.into_parts(take self) -> (Positions, List<T>) {
-  Piece { positions, contents, .. } = take self
-  (positions, contents)
+internal fn Piece.into_parts(take self) -> (LoanNumber, Positions, List<T>) {
+  Piece { loan, positions, contents, .. } = take self
+  (loan, positions, contents)
 }
 
 pub fn Piece.size(self) -> Size { @contents.size }
@@ -41,3 +48,8 @@ pub fn Piece.position(self, index: Int) -> Size {
 
 // The position of each item, in order.
 pub spec fn Piece.places(self) -> [Int] { @positions.list() }
+
+// Whether two pieces have no position in common.
+pub spec fn Piece.is_apart_from(self, other: Piece<T>) -> Bool {
+  every place in @places() { not other.places().has(place) }
+}

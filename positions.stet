@@ -7,6 +7,7 @@ must only panic explicitly
 // Positions in some order, with none twice. A stride takes the same room however long it is.
 pub type Positions { form: Form }
   claim has_no_repeats(@form.list())
+  claim every position in @form.list() { 0 <= position <= 1 << 56 }
 
 type Form = strided(Stride) | listed(List<Size>)
 
@@ -21,6 +22,7 @@ pub fn Positions.listed(take list: List<Size>) -> Positions {
   proved require has_no_repeats(list)
   claim result.list() == old list
 
+  prove every position in list { 0 <= position <= 1 << 56 }
   Positions { form: :listed(list) }
 }
 

@@ -32,11 +32,20 @@ pub fn Stride.at(self, index: Int) -> Size {
   @start + index * @step
 }
 
+// Returns how many of the stride's positions come before this one.
+pub fn Stride.index_of(self, position: Size) -> Size {
+  require position >= @start
+  claim if @has(position) { result < @size and @list()[result] == position }
+
+  (position - @start) / @step
+}
+
 // The positions in order.
 pub spec fn Stride.list(self) -> [Int] {
   opaque
 
   claim result.size == @size
+  claim every position in result { 0 <= position < 1 << 56 }
 
   range_list(0, @size).map(index => @start + index * @step)
 }

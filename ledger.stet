@@ -1,0 +1,128 @@
+// The loans that an array has open, each kept as one stride however many positions it has.
+
+import ./positions { Positions, has_no_repeats }
+import ./stride { Stride, lists_its_positions }
+
+must only panic explicitly
+
+// Names a loan. Every part of a divided piece has the number of the loan that it came from.
+pub type LoanNumber = Int
+
+// A loan stays open until all of its positions are back. Its span doesn't shrink as parts return,
+// so a position in the span may be out, and one that's in no span isn't.
+type Loan { span: Stride, out_count: Size, out: ProofOnly<SpecSet<Int>> }
+
+pub type Ledger { loans: Map<LoanNumber, Loan>, next_number: LoanNumber }
+  claim every number, _ in @loans { number < @next_number }
+  claim every _, loan in @loans {
+    every position: Int {
+      if loan.out.has(position) { loan.span.has(position) }
+    }
+  }
+
+pub fn Ledger.new() -> Ledger {
+  claim result.is_valid()
+
+  Ledger { loans: Map(), next_number: 0 }
+}
+
+pub fn Ledger.loan_count(self) -> Size { @loans.size }
+
+// Opens a loan of some positions of an array that has this size.
+pub fn Ledger.open(edit self, positions: Positions, array_size: Size) -> LoanNumber {
+  proved require every position in positions.list() { 0 <= position < array_size }
+  claim if (old self).is_valid() { @is_valid() }
+  claim every position in positions.list() { @awaits(result, position) }
+  claim every number: LoanNumber, position: Int {
+    if (old self).awaits(number, position) { @awaits(number, position) }
+  }
+
+  number = @next_number
+  @next_number += 1
+  if positions.size() == 0 { return number }
+
+  // A list has no pattern to do arithmetic on, so its positions could be anywhere.
+  span = positions.stride() else Stride(0, array_size)
+  proof lists_its_positions(span)
+  @loans[number] = Loan {
+    span,
+    out_count: positions.size(),
+    out: proof_only(SpecSet.of(positions.list())),
+  }
+
+  number
+}
+
+// Records that some of a loan's positions are back, and closes the loan if they're its last.
+pub fn Ledger.settle(edit self, number: LoanNumber, positions: Positions) {
+  spec was_awaited = (old self).is_valid()
+    and every position in positions.list() { (old self).awaits(number, position) }
+  claim if was_awaited { @is_valid() }
+  claim if was_awaited {
+    every other: LoanNumber, position: Int {
+      if (old self).awaits(other, position) and not positions.list().has(position) {
+        @awaits(other, position)
+      }
+    }
+  }
+
+  if positions.size() == 0 { return }
+  edit loan = @loans.get(number) else panic("a piece's loan is open")
+  loan.out_count = Size.of(loan.out_count - positions.size()) else panic("a position returns once")
+  proof removal_size(loan.out, positions.list())
+  loan.out = proof_only(loan.out.difference(SpecSet.of(positions.list())))
+  if loan.out_count == 0 { _ = @loans.swap_remove(number) }
+}
+
+// Returns the lowest position that a stride shares with any loan's span.
+pub fn Ledger.first_shared(self, stride: Stride) -> Size? {
+  claim if result is some(first) { stride.has(first) }
+  claim every position: Int {
+    if stride.has(position) and @covers(position) { result is some(first) and first <= position }
+  }
+
+  var lowest: Size? = none
+  for _, loan in @loans {
+    invariant if lowest is some(first) { stride.has(first) }
+    invariant every number: LoanNumber, position: Int {
+      if stride.has(position) and @awaits(number, position) and not _rest.has(number) {
+        lowest is some(first) and first <= position
+      }
+    }
+
+    shared = stride.first_shared(loan.span) else continue
+    lowest = min(shared, lowest else shared)
+  }
+
+  lowest
+}
+
+// Whether each loan's count is right.
+pub spec fn Ledger.is_valid(self) -> Bool {
+  every _, loan in @loans { loan.out_count == loan.out.size() }
+}
+
+// Whether a position is out under this loan.
+pub spec fn Ledger.awaits(self, number: LoanNumber, position: Int) -> Bool {
+  @loans.get(number) is some(loan) and loan.out.has(position)
+}
+
+// Whether a position is out under any loan.
+pub spec fn Ledger.covers(self, position: Int) -> Bool {
+  any number: LoanNumber { @awaits(number, position) }
+}
+
+// Removing some of a set's members makes it smaller by their number.
+proof fn removal_size(set: SpecSet<Int>, list: [Int]) {
+  require has_no_repeats(list), every position in list { 0 <= position <= 1 << 56 }
+  claim if every position in list { set.has(position) } {
+    set.difference(SpecSet.of(list)).size() == set.size() - list.size
+  }
+
+  if list.last() is some(last) and every position in list { set.has(position) } {
+    earlier = list[..list.size - 1]
+    removal_size(set, earlier)
+    prove set.difference(SpecSet.of(earlier)).has(last)
+    prove set.difference(SpecSet.of(list)) == set.difference(SpecSet.of(earlier)).without(last)
+  }
+}
