@@ -8,6 +8,7 @@ import ./ledger { Ledger }
 import ./piece as pieces
 import ./positions { Positions }
 import ./selection as selections
+import ./slots { has_moved, into_slots, move_in, move_out }
 import ./stride { lists_its_positions }
 
 must only panic explicitly
@@ -46,9 +47,7 @@ pub fn LendingArray.new(take items: List<T>) -> LendingArray<T> uses Random {
   claim result.size() == old items.size and result.out_count == 0 and result.is_valid()
   claim every position, item in old items { identical(result.get(position), some(item)) }
 
-  var slots = List<T?>()
-  slots.reserve_exact(items.size)
-  for item in take items { slots.push(some(item)) }
+  slots = into_slots(items)
   LendingArray { id: uuid.v4(Random.bytes(16)), slots, ledger: Ledger(), out_count: 0 }
 }
 
@@ -204,39 +203,6 @@ pub fn LendingArray.recover(take self) -> List<T> fails StillOut<T> {
   items
 }
 
-fn move_out<T: Owned>(edit slots: [T?], positions: Positions) -> List<T> {
-  claim has_moved(old slots, slots, positions.list(), result)
-  claim slots.count(slot => slot is none) == (old slots).count(slot => slot is none) + result.size
-
-  var items = List<T>()
-  items.reserve_exact(positions.size())
-  for index in 0..positions.size() {
-    invariant has_moved(old slots, slots, positions.list()[..index], items)
-    invariant slots.count(slot => slot is none) == (old slots).count(slot => slot is none) + index
-
-    edit slot = slots.get(positions.at(index)) else panic("a position that's lent exists")
-    items.push(slot.take() else panic("a position that's lent isn't out already"))
-  }
-
-  items
-}
-
-fn move_in<T: Owned>(edit slots: [T?], positions: Positions, take items: List<T>) {
-  proved require items.size == positions.list().size
-  claim has_moved(slots, old slots, positions.list(), old items)
-  claim slots.count(slot => slot is none)
-    == (old slots).count(slot => slot is none) - old items.size
-
-  for index, item in take items {
-    invariant has_moved(slots, old slots, positions.list()[..index], (old items)[..index])
-    invariant slots.count(slot => slot is none) == (old slots).count(slot => slot is none) - index
-
-    edit slot = slots.get(positions.at(index)) else panic("a piece's positions are in its lender")
-    if slot is not none { panic("a piece's positions are out") }
-    slot = some(item)
-  }
-}
-
 // The claims above are written in terms of these definitions.
 
 // Whether the ledger knows of every position that's out, so that arithmetic can't miss a clash.
@@ -267,17 +233,4 @@ pub spec fn LendingArray.is_refused_for(self, selection: Selection, reason: Refu
   } else {
     selection.has_flaw(reason, @size())
   }
-}
-
-// Whether `full` has these items at these places, where `emptied` has none, and they're otherwise
-// the same.
-spec fn has_moved<T: Owned>(full: [T?], emptied: [T?], places: [Int], items: [T]) -> Bool {
-  full.size == emptied.size
-    and items.size == places.size
-    and (every index, place in places {
-      0 <= place < full.size
-        and identical(full[place], some(items[index]))
-        and emptied[place] is none
-    })
-    and every place in 0..full.size { places.has(place) or identical(full[place], emptied[place]) }
 }
