@@ -46,10 +46,30 @@ pub fn Piece.position(self, index: Int) -> Size {
   @positions.at(index)
 }
 
+// Moves the items from this index on into a new piece.
+pub fn Piece.split_off(edit self, index: Int) -> Piece<T> {
+  require 0 <= index <= @size()
+  claim @is_part_of(old self) and result.is_part_of(old self)
+  claim @places() == (old self).places()[..index]
+    and result.places() == (old self).places()[index..]
+
+  Piece(@lender, @loan, @positions.split_off(index), @contents.split_off(index))
+}
+
 // The position of each item, in order.
 pub spec fn Piece.places(self) -> [Int] { @positions.list() }
 
 // Whether two pieces have no position in common.
 pub spec fn Piece.is_apart_from(self, other: Piece<T>) -> Bool {
   every place in @places() { not other.places().has(place) }
+}
+
+// Whether this piece is of the same loan as the whole, and has only items of the whole, each with
+// the position that it had there.
+pub spec fn Piece.is_part_of(self, whole: Piece<T>) -> Bool {
+  @lender == whole.lender and @loan == whole.loan and every index, place in @places() {
+    any whole_index, whole_place in whole.places() {
+      whole_place == place and identical(whole.contents[whole_index], @contents[index])
+    }
+  }
 }

@@ -45,6 +45,21 @@ pub fn Positions.at(self, index: Int) -> Size {
   }
 }
 
+// Removes and returns the positions from this index on.
+pub fn Positions.split_off(edit self, index: Size) -> Positions {
+  require index <= @size()
+  claim @list() == (old self).list()[..index] and result.list() == (old self).list()[index..]
+
+  match edit @form {
+    :strided(stride) => {
+      tail = stride.pick(Stride(index, stride.size))
+      stride = stride.pick(Stride(0, index))
+      Positions.strided(tail)
+    }
+    :listed(list) => Positions.listed(list.split_off(index))
+  }
+}
+
 // Returns the positions as a stride, unless they're kept as a list.
 pub fn Positions.stride(self) -> Stride? {
   claim if result is some(stride) { @list() == stride.list() }

@@ -32,6 +32,23 @@ pub fn Stride.at(self, index: Int) -> Size {
   @start + index * @step
 }
 
+// Returns the positions that are at these indexes, which are evenly spaced too.
+pub fn Stride.pick(self, indexes: Stride) -> Stride {
+  proved require every index in indexes.list() { index < @size }
+  claim result.size == indexes.size
+  claim every i, index in indexes.list() { result.list()[i] == @list()[index] }
+
+  if indexes.size == 0 { return Stride(0, 0) }
+  start = @at(indexes.at(0))
+
+  // A lone position's step is never taken, and could be too large for an Int.
+  step = if indexes.size == 1 { 1 } else { @at(indexes.at(1)) - start }
+  proof picks_are_evenly_spaced(self, indexes)
+  picked = Stride { start, step, size: indexes.size }
+  proof unfold picked.list()
+  picked
+}
+
 // Returns how many of the stride's positions come before this one.
 pub fn Stride.index_of(self, position: Size) -> Size {
   require position >= @start

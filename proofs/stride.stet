@@ -80,3 +80,16 @@ pub proof fn lists_its_positions(stride: Stride) {
     scaling_keeps_order(i, j, stride.step)
   }
 }
+
+// Evenly spaced indexes of a stride give evenly spaced positions.
+proof fn picks_are_evenly_spaced(stride: Stride, indexes: Stride) {
+  require every index in indexes.list() { index < stride.size }
+  claim every i, index in indexes.list() {
+    stride.list()[index]
+      == stride.start + indexes.start * stride.step + i * (indexes.step * stride.step)
+  } by {
+    prove index == indexes.start + i * indexes.step by { unfold indexes.list() }
+    prove stride.list()[index] == stride.start + index * stride.step by { unfold stride.list() }
+    multiply_both_sides(index, indexes.start + i * indexes.step, stride.step)
+  }
+}

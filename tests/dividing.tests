@@ -1,0 +1,48 @@
+import lending { LendingArray, Piece, Selection }
+
+// Each item is ten times its position.
+fn tens(size: Size) -> LendingArray<Int> {
+  LendingArray(List.filled_by(size, position => position * 10))
+}
+
+// Returns a piece's positions, once it has checked that each still has its own item.
+fn positions_of(piece: Piece<Int>) -> List<Int> {
+  positions = List.filled_by(piece.size(), index => Int(piece.position(index)))
+  expect piece.items() == positions.map(position => position * 10)
+  positions
+}
+
+test "a piece is split at an index of its own" {
+  var array = tens(12)
+  var head = array.lend(each(Selection.every_nth(3, start: 1), Selection.positions([1, 4, 7, 10])))
+  tail = head.split_off(1)
+  expect positions_of(head) == [1] and positions_of(tail) == [4, 7, 10]
+}
+
+test "a piece can be split at either end" {
+  var array = tens(3)
+  var piece = array.lend(Selection.every_nth(2))
+  expect positions_of(piece.split_off(2)) == []
+  expect positions_of(piece.split_off(0)) == [0, 2] and positions_of(piece) == []
+}
+
+test "a part that's back can be lent again, while the rest of its loan stays out" {
+  var array = tens(10)
+  var head = array.lend(Selection.every_nth(2))
+  tail = head.split_off(3)
+  array.give_back(head)
+  expect array.refusal(Selection.range(0, 10)) == :already_out(6)
+
+  again = array.lend(Selection.range(0, 6))
+  array.give_back(tail)
+  expect array.refusal(Selection.every_nth(2)) == :already_out(0)
+  array.give_back(again)
+  expect array.recover() == tens(10).recover()
+}
+
+test "a part is only accepted by the array that lent the whole" {
+  var lender = tens(4), twin = tens(4)
+  var piece = lender.lend(Selection.range(0, 4))
+  _ = twin.lend(Selection.range(0, 4))
+  expect twin.give_back(piece.split_off(2)) fails lending.ForeignPiece { .. }
+}
