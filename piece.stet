@@ -3,6 +3,9 @@
 import uuid { Uuid }
 import ./ledger { LoanNumber }
 import ./positions { Positions }
+import ./selection as selections { Refusal, Selection }
+import ./slots { filled_positions, into_slots, move_out }
+import ./stride { Stride, lists_one_hand }
 
 must only panic explicitly
 
@@ -56,6 +59,58 @@ pub fn Piece.split_off(edit self, index: Int) -> Piece<T> {
   Piece(@lender, @loan, @positions.split_off(index), @contents.split_off(index))
 }
 
+// Deals the items into this many pieces, as cards are dealt, so the first piece has the indexes 0,
+// count, 2 * count and so on. If there are too few items, the last pieces are empty.
+pub fn Piece.deal(take self, count: Size) -> List<Piece<T>> {
+  require count >= 1
+  claim result.size == count
+  claim every hand, part in result { part.is_dealt_from(old self, hand, count) }
+
+  Piece { lender, loan, positions, contents } = take self
+  var slots = into_slots(contents), parts = List<Piece<T>>()
+  for hand in 0..count {
+    invariant parts.size == hand and slots.size == positions.list().size
+    invariant every earlier, part in parts { part.is_dealt_from(old self, earlier, count) }
+    invariant every index, item in old @contents {
+      if index % count >= hand { identical(slots[index], some(item)) }
+    }
+
+    stride = Stride(hand, positions.size(), count)
+    proof lists_one_hand(stride, hand, positions.list().size, count)
+    indexes = Positions.strided(stride)
+    part = Piece(lender, loan, positions.pick(indexes), move_out(edit slots, indexes))
+    prove part.is_dealt_from(old self, hand, count)
+    parts.push(part)
+  }
+
+  parts
+}
+
+// Moves the selected items into a new piece, and closes the gaps that they leave. The selection is
+// of this piece's indexes, and not of the array's positions.
+pub fn Piece.extract(edit self, selection: Selection) -> Piece<T> fails Refusal {
+  claim succeeds == selection.fits((old self).size())
+  claim if fails reason {
+    identical(self, old self) and selection.has_flaw(reason, @size())
+  }
+
+  claim if succeeds { @is_part_of(old self) and result.is_part_of(old self) }
+  claim if succeeds {
+    every index, place in (old self).places() {
+      is_selected = selection.has(index, (old self).size())
+      result.places().has(place) == is_selected and @places().has(place) == not is_selected
+    }
+  }
+
+  chosen = selections.resolve(selection, @size())
+  var slots = into_slots(@contents.take())
+  extracted = Piece(@lender, @loan, @positions.pick(chosen), move_out(edit slots, chosen))
+  kept = filled_positions(slots)
+  @contents = move_out(edit slots, kept)
+  @positions = @positions.pick(kept)
+  extracted
+}
+
 // The position of each item, in order.
 pub spec fn Piece.places(self) -> [Int] { @positions.list() }
 
@@ -72,4 +127,12 @@ pub spec fn Piece.is_part_of(self, whole: Piece<T>) -> Bool {
       whole_place == place and identical(whole.contents[whole_index], @contents[index])
     }
   }
+}
+
+// Whether this piece has just the items that one of `count` hands is dealt from the whole.
+pub spec fn Piece.is_dealt_from(self, whole: Piece<T>, hand: Int, count: Int) -> Bool {
+  require count >= 1
+
+  @is_part_of(whole)
+    and every index, place in whole.places() { @places().has(place) == (index % count == hand) }
 }

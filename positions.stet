@@ -45,6 +45,19 @@ pub fn Positions.at(self, index: Int) -> Size {
   }
 }
 
+// Returns the positions that are at these indexes.
+pub fn Positions.pick(self, indexes: Positions) -> Positions {
+  proved require every index in indexes.list() { index < @list().size }
+  claim result.list().size == indexes.list().size
+  claim every i, index in indexes.list() { result.list()[i] == @list()[index] }
+
+  if @stride() is some(stride) and indexes.stride() is some(spaced) {
+    return Positions.strided(stride.pick(spaced))
+  }
+
+  Positions.listed(List.filled_by(indexes.size(), i => @at(indexes.at(i))))
+}
+
 // Removes and returns the positions from this index on.
 pub fn Positions.split_off(edit self, index: Size) -> Positions {
   require index <= @size()

@@ -1,6 +1,6 @@
 // Moves items in and out of slots, each of which is empty while its item is elsewhere.
 
-import ./positions { Positions }
+import ./positions { Positions, has_no_repeats }
 
 must only panic explicitly
 
@@ -12,6 +12,23 @@ pub fn into_slots<T: Owned>(take items: List<T>) -> List<T?> {
   slots.reserve_exact(items.size)
   for item in take items { slots.push(some(item)) }
   slots
+}
+
+// Returns the positions of the slots that have items, in order.
+pub fn filled_positions<T: Owned>(slots: [T?]) -> Positions {
+  claim every position: Int {
+    result.list().has(position) == (0 <= position < slots.size and slots[position] is not none)
+  }
+
+  var filled = List<Size>()
+  for position, slot in slots {
+    invariant has_no_repeats(filled) and every earlier in filled { earlier < position }
+    invariant every earlier in 0..position { filled.has(earlier) == (slots[earlier] is not none) }
+
+    if slot is not none { filled.push(position) }
+  }
+
+  Positions.listed(filled)
 }
 
 // Empties the slots at these positions, and returns their items in the same order.

@@ -93,3 +93,25 @@ proof fn picks_are_evenly_spaced(stride: Stride, indexes: Stride) {
     multiply_both_sides(index, indexes.start + i * indexes.step, stride.step)
   }
 }
+
+// A stride that starts within its first step has the indexes with that remainder.
+pub proof fn lists_one_hand(stride: Stride, hand: Int, size: Size, count: Int) {
+  require 0 <= hand < count
+  require every index: Int {
+    stride.has(index) == (hand <= index < size and (index - hand) % count == 0)
+  }
+
+  claim every index: Int {
+    stride.list().has(index) == (0 <= index < size and index % count == hand)
+  }
+
+  lists_its_positions(stride)
+  prove every index in 0..size {
+    (index >= hand and (index - hand) % count == 0) == (index % count == hand)
+  } by {
+    if index % count == hand { division_is_unique(index - hand, count, index / count, 0) }
+    if index >= hand and (index - hand) % count == 0 {
+      division_is_unique(index, count, (index - hand) / count, hand)
+    }
+  }
+}

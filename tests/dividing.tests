@@ -46,3 +46,32 @@ test "a part is only accepted by the array that lent the whole" {
   _ = twin.lend(Selection.range(0, 4))
   expect twin.give_back(piece.split_off(2)) fails lending.ForeignPiece { .. }
 }
+
+test "a piece is dealt out like cards" {
+  var array = tens(10)
+  piece = array.lend(each(Selection.every_nth(2), Selection.positions([0, 2, 4, 6, 8])))
+  expect piece.deal(3).map(part => positions_of(part)) == [[0, 6], [2, 8], [4]]
+}
+
+test "dealing to more workers than there are items leaves the last with none" {
+  var array = tens(10)
+  piece = array.lend(Selection.every_nth(Int.max_value(), start: 7))
+  expect piece.deal(3).map(part => positions_of(part)) == [[7], [], []]
+}
+
+test "any selection of a piece's indexes can be extracted" {
+  var array = tens(20)
+  var piece = array.lend(Selection.every_nth(2, start: 1))
+  expect positions_of(piece.extract(Selection.every_nth(3))) == [1, 7, 13, 19]
+  expect positions_of(piece.extract(Selection.positions([5, 0]))) == [17, 3]
+  expect positions_of(piece.extract(Selection.range(1, 3))) == [9, 11]
+  expect positions_of(piece) == [5, 15]
+}
+
+test "a refused extraction leaves the piece whole" {
+  var array = tens(10)
+  var piece = array.lend(Selection.range(5, 8))
+  expect piece.extract(Selection.positions([0, 5])) fails :out_of_bounds(5)
+  expect piece.extract(Selection.positions([1, 1])) fails :repeated(1)
+  expect positions_of(piece) == [5, 6, 7]
+}
