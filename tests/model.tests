@@ -1,0 +1,206 @@
+// Compares an array and its pieces with a plain model, in which each piece is a list of positions.
+
+import lending { LendingArray, Piece, Refusal, Selection }
+
+const size = 24
+
+// The numbers are small so that selections often meet, and some are out of bounds.
+type Place = Int where -1 <= it <= size + 1
+type Gap = Int where 1 <= it <= 7
+type Few = List<Place> where it.size <= 4
+type Request = range(Place, u8) | to_end(Gap, Place) | stride(Gap, Place, u8) | list(Few)
+
+// A step's first number picks one of the pieces that are out.
+type Step =
+  | lend(Request)
+  | split_off(u8, u8)
+  | deal(u8, Gap)
+  | extract(u8, Request)
+  | change(u8)
+  | give_back(u8)
+  | give_to_stranger(u8)
+
+// Returns the selection for a request, and the positions that it should stand for.
+fn spell_out(request: Request, limit: Int) -> (Selection, List<Int>) {
+  match request {
+    :range(start, length) => {
+      end = start + length % 12
+      (Selection.range(start, end), count_up(start, end, 1))
+    }
+    :to_end(step, start) => (Selection.every_nth(step, start), count_up(start, limit, step))
+    :stride(step, start, length) => {
+      end = start + length % size
+      (Selection.every_nth(step, start, end), count_up(start, end, step))
+    }
+    :list(places) => {
+      positions = places.map(place => Int(place))
+      (Selection.positions(positions), positions)
+    }
+  }
+}
+
+fn count_up(start: Int, end: Int, step: Int) -> List<Int> {
+  var numbers = List<Int>(), next = start
+  while next < end {
+    numbers.push(next)
+    next += step
+  }
+
+  numbers
+}
+
+fn flaw_of(wanted: [Int], limit: Int) -> Refusal? {
+  for index, position in wanted {
+    if position < 0 or position >= limit { return :out_of_bounds(position) }
+    if wanted[..index].has(position) { return :repeated(position) }
+  }
+
+  none
+}
+
+// `values` and `held` are the model. Each list in `held` goes with the piece at the same index.
+type Trial {
+  array: LendingArray<Int>,
+  pieces: List<Piece<Int>> = [],
+  values: List<Int>,
+  held: List<List<Int>> = [],
+}
+
+fn Trial.new() -> Trial {
+  values = List.filled_by(size, position => position * 1000)
+  Trial { array: LendingArray(values), values }
+}
+
+fn Trial.take_step(edit self, step: Step) {
+  match step {
+    :lend(request) => @lend(request)
+    _ if @pieces.is_empty() => {}
+    :split_off(pick, at) => @split_off(Int(pick) % @pieces.size, at)
+    :deal(pick, count) => @deal(Int(pick) % @pieces.size, count)
+    :extract(pick, request) => @extract(Int(pick) % @pieces.size, request)
+    :change(pick) => @change(Int(pick) % @pieces.size)
+    :give_back(pick) => @give_back(Int(pick) % @pieces.size)
+    :give_to_stranger(pick) => @give_to_stranger(Int(pick) % @pieces.size)
+  }
+}
+
+fn Trial.lend(edit self, request: Request) {
+  (selection, wanted) = spell_out(request, size)
+  out = @held.flatten()
+  clash = wanted.first_where(position => out.has(position))
+  refusal = flaw_of(wanted, size) else clash.map(position => Refusal.already_out(position))
+  expect @array.refusal(selection) == refusal
+
+  piece = @array.lend(selection) catch reason {
+    expect reason == refusal
+    return
+  }
+
+  expect refusal is none
+  @pieces.push(piece)
+  @held.push(wanted)
+}
+
+fn Trial.split_off(edit self, which: Int, at: Int) {
+  index = at % (@held[which].size + 1)
+  @pieces.push(@pieces[which].split_off(index))
+  @held.push(@held[which].split_off(index))
+}
+
+fn Trial.deal(edit self, which: Int, count: Gap) {
+  @pieces.append(@pieces.remove(which).deal(count))
+  var hands = List.filled(count, List<Int>())
+  for index, position in @held.remove(which) { hands[index % count].push(position) }
+  @held.append(hands)
+}
+
+fn Trial.extract(edit self, which: Int, request: Request) {
+  (selection, indexes) = spell_out(request, @held[which].size)
+  flaw = flaw_of(indexes, @held[which].size)
+  part = @pieces[which].extract(selection) catch reason {
+    expect reason == flaw
+    return
+  }
+
+  expect flaw is none
+  positions = indexes.map(index => @held[which][index])
+  @held[which].retain(position => not positions.has(position))
+  @pieces.push(part)
+  @held.push(positions)
+}
+
+fn Trial.change(edit self, which: Int) {
+  for edit item in @pieces[which].items() { item += 1 }
+  for position in @held[which] { @values[position] += 1 }
+}
+
+fn Trial.give_back(edit self, which: Int) {
+  @array.give_back(@pieces.remove(which))
+  @held.remove(which)
+}
+
+fn Trial.give_to_stranger(edit self, which: Int) {
+  var stranger = LendingArray(@values)
+  _ = stranger.lend(Selection.positions(@held[which]))
+  stranger.give_back(@pieces.remove(which)) catch refused { @pieces.insert(which, refused.piece) }
+}
+
+fn Trial.compare(self) {
+  expect @pieces.size == @held.size
+  for which, piece in @pieces {
+    expect List.filled_by(piece.size(), index => Int(piece.position(index))) == @held[which]
+    expect piece.items() == @held[which].map(position => @values[position])
+  }
+
+  out = @held.flatten()
+  expect @array.out_count == out.size
+  for position, value in @values {
+    expect @array.is_out(position) == out.has(position)
+    expect @array.get(position) == if out.has(position) { none } else { some(value) }
+  }
+}
+
+fn run(steps: [Step]) {
+  var trial = Trial()
+  for step in steps {
+    trial.take_step(step)
+    trial.compare()
+  }
+
+  // Recovery is tried before each of the remaining pieces is given back.
+  Trial { array, pieces, values, held } = take trial
+  var waiting = array
+  for which, piece in take pieces {
+    lowest = held[which..].flatten().min() else break
+    _ = waiting.recover() catch refused {
+      expect refused.position == lowest
+      waiting = refused.array
+      waiting.give_back(piece)
+      continue
+    }
+
+    panic("the array was recovered while position {lowest} was out")
+  }
+
+  expect waiting.recover() == values
+}
+
+test "any steps agree with the model" (steps: List<Step>) { run(steps) }
+
+// Generated steps seldom leave much out, so these start with two loans that interleave.
+test "any steps on a busy array agree with the model" (steps: List<Step>) {
+  busy: List<Step> = [:lend(:to_end(4, 1)), :lend(:to_end(6, 2)), :deal(0, 2)]
+  run(busy + steps + steps)
+}
+
+test "every pair of strides is lent or refused as the model says" {
+  for first_step in 1..=7 {
+    for second_step in 1..=7 {
+      for first_start in 0..7 {
+        for second_start in 0..7 {
+          run([:lend(:to_end(first_step, first_start)), :lend(:to_end(second_step, second_start))])
+        }
+      }
+    }
+  }
+}
