@@ -68,8 +68,9 @@ pub fn Ledger.settle(edit self, number: LoanNumber, positions: Positions) {
 
   if positions.size() == 0 { return }
   edit loan = @loans.get(number) else panic("a piece's loan is open")
-  loan.out_count = Size.of(loan.out_count - positions.size()) else panic("a position returns once")
   proof removal_size(loan.out, positions.list())
+  prove if was_awaited { loan.out_count >= positions.list().size }
+  loan.out_count = Size.of(loan.out_count - positions.size()) else panic("a position returns once")
   loan.out = proof_only(loan.out.difference(SpecSet.of(positions.list())))
   if loan.out_count == 0 { _ = @loans.swap_remove(number) }
 }
