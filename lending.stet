@@ -66,8 +66,9 @@ pub fn LendingArray.is_out(self, position: Int) -> Bool {
   0 <= position < @slots.size and @slots[position] is none
 }
 
-// Moves the selected items out, in the selection's order.
-pub fn LendingArray.lend(edit self, selection: Selection) -> Piece<T> fails Refusal {
+// Moves the selected items out, in the selection's order. It's inline so that proved.stet can show
+// that the checks in `move_out` never fire.
+pub inline fn LendingArray.lend(edit self, selection: Selection) -> Piece<T> fails Refusal {
   claim succeeds == (old self).can_lend(selection)
   claim if fails reason {
     identical(self, old self) and @is_refused_for(selection, reason)

@@ -1,6 +1,7 @@
 // Laws about an array together with all of its pieces. They hold after any series of the methods
 // below, each of which makes one real call. The package's users can't import this file.
 
+import ./ledger
 import ./lending { LendingArray, Piece, Refusal, Selection }
 
 // An array, every piece that it has out, and the item that belongs at each position.
@@ -24,6 +25,7 @@ pub type Circulation { array: LendingArray<Int>, pieces: List<Piece<Int>>, origi
   claim every piece in @pieces {
     every index, place in piece.places() { @original.get(place) == piece.contents[index] }
   }
+  claim every method { @original == old @original }
 
 pub fn Circulation.new(original: [Int]) -> Circulation {
   claim result.original == original
@@ -33,6 +35,9 @@ pub fn Circulation.new(original: [Int]) -> Circulation {
 
 // A selection is lent unless it's malformed or a piece has one of its positions.
 pub fn Circulation.lend(edit self, selection: Selection) fails Refusal {
+  // Opening a loan panics if the loans outgrow a Map or their counter.
+  claim never panics except ["deep recursion", ledger.Ledger.open]
+
   spec size = old @original.size
   claim succeeds
     == (selection.fits(size) and every piece in old @pieces {
@@ -49,26 +54,29 @@ pub fn Circulation.lend(edit self, selection: Selection) fails Refusal {
 // Any piece is accepted by its lender at any time.
 pub fn Circulation.give_back(edit self, which: Size) {
   require which < @pieces.size
-  claim succeeds
   claim never panics
+  claim succeeds and identical(@pieces, (old @pieces).without(which))
 
   @array.give_back(@pieces.remove(which))
 }
 
 pub fn Circulation.split_off(edit self, which: Size, index: Size) {
   require which < @pieces.size, index <= @pieces[which].size()
+  claim never panics
 
   @pieces.push(@pieces[which].split_off(index))
 }
 
 pub fn Circulation.extract(edit self, which: Size, selection: Selection) fails Refusal {
   require which < @pieces.size
+  claim never panics
 
   @pieces.push(@pieces[which].extract(selection))
 }
 
 pub fn Circulation.deal(edit self, which: Size, count: Size) {
   require which < @pieces.size, count >= 1
+  claim never panics
 
   whole = @pieces.remove(which)
   spec places = whole.places()
@@ -81,6 +89,7 @@ pub fn Circulation.deal(edit self, which: Size, count: Size) {
 pub fn Circulation.recover(take self) -> List<Int> {
   claim succeeds == every piece in old @pieces { piece.size() == 0 }
   claim if succeeds { result == old @original }
+  claim never panics
 
   Circulation { array, .. } = take self
   array.recover()
