@@ -11,3 +11,13 @@
 4. Every item goes back to the position that it came from, however its piece was divided, and in whatever order the parts return.
 5. A piece is accepted by the array that lent it, and by no other.
 6. The whole array can be recovered when every position is back, and only then.
+
+## Other rules
+- A selection is checked for its own faults before it's checked for clashes.
+- A refusal names the first offending position in the selection's order, which for a range or a stride is the lowest. StillOut names the lowest position that's out.
+- A selection of nothing is lent as an empty piece, wherever it starts. An empty piece doesn't hold up recovery.
+- A stride's end may lie past the array, as long as none of its positions does.
+- A step has to be at least 1. To go backward, list the positions.
+- A part's positions can be lent again as soon as that part is back, even while the rest of its loan is out.
+- `deal` always returns as many pieces as it's asked for, and the last ones are empty if there are too few items.
+- `extract` returns the items in the selection's order, and the rest keep theirs.

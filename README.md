@@ -1,2 +1,74 @@
 # lending
-An array that moves ranges, strides and lists of positions out as owned pieces, and puts each piece back where it belongs.
+An array that moves a range, every nth item or a list of positions out as a piece that a worker owns. It refuses loans that overlap, and puts each piece back where it belongs. Pieces can be divided further, and returned in any order. Items are moved and never copied, so they can be of any type that holds no borrows.
+
+```stet
+import local/lending { LendingArray, Selection }
+
+fn main() {
+  var array = LendingArray<Int>.new([0, 1, 2, 3, 4, 5, 6, 7])
+  evens = array.lend(Selection.every_nth(2))
+  ends = array.lend(Selection.positions([7, 1]))
+
+  // This prints "position 6 is already out in another piece".
+  _ = array.lend(Selection.every_nth(3, start: 3)) catch refusal { Console.print("{refusal}") }
+
+  var pieces = evens.deal(2)
+  pieces.push(ends)
+  pieces.parallel_each((_, edit piece) => {
+    for edit item in piece.items() { item *= 10 }
+  })
+
+  for piece in take pieces { array.give_back(piece) }
+  Console.print("{array.recover()}")  // [0, 10, 20, 3, 40, 5, 60, 70]
+}
+```
+
+Add it to a program with `stet add DIR local/lending`, where DIR is this folder. Then write `may use Random` below its entry in package.stet, since each array knows its pieces by a random id. demo/main.stet is another program to start from.
+
+## Calls
+| Selection | What it selects |
+|-|-|
+| `Selection.range(start, end)` | From `start` up to `end`, which is left out. |
+| `Selection.every_nth(step, start: 0, end: none)` | `start`, `start + step` and so on, up to `end`, or else to the end of the array. |
+| `Selection.positions(list)` | Those positions, in that order. |
+
+| LendingArray | What it does |
+|-|-|
+| `LendingArray.new(items)` | Takes over a List. |
+| `lend(selection)` | Moves the items out as a Piece. It fails with a Refusal: `:already_out(position)`, `:out_of_bounds(position)`, `:repeated(position)`, `:bad_step(step)` or `:ends_before_start`. |
+| `refusal(selection)` | Returns why `lend` would refuse, or none. |
+| `give_back(piece)` | Puts the items back. If another array lent them, it fails with a ForeignPiece, whose `piece` is yours again. |
+| `recover()` | Ends the array and returns its List. If a position is out, it fails with a StillOut, which has that `position` and the `array`. |
+| `get(position)` | Returns an item that isn't out, which you can change in place. |
+| `size()`, `out_count`, `is_out(position)`, `is_lender_of(piece)` | Say how things stand. |
+
+| Piece | What it does |
+|-|-|
+| `items()`, `size()` | Its items, which you can change in place, and their number. |
+| `position(index)` | Returns where in the array an item belongs. |
+| `split_off(index)` | Moves the items from that index on into a new piece. |
+| `deal(count)` | Deals all the items into that many pieces, like cards. |
+| `extract(selection)` | Moves the selected items into a new piece, or fails with a Refusal. |
+
+A piece is divided by its own indexes, which start at 0, and not by the array's positions. Neither a piece nor an array can be copied, so giving a piece back twice doesn't compile. If you drop a piece, its positions stay out, and the array can't be recovered.
+
+## Cost
+Lending and giving back take time in proportion to the piece, and `deal` and `extract` to the piece that's divided. A range or a stride is compared with each open loan by Euclid's algorithm, so finding a clash doesn't depend on how long they are. The array looks at the positions themselves only for a list, for a stride that has fewer positions than there are loans, or when arithmetic points into a loan that's a list or is partly back.
+
+## What's proved
+proved.stet has these for an array and all of its pieces, through any series of loans, divisions and returns:
+- No position is in two pieces at once.
+- A selection that's well formed and inside the array is lent unless a piece has one of its positions. A clash names a position that's both selected and in a piece.
+- Every item stays with its own position, and an array accepts its own pieces at any time.
+- The array is recovered exactly when no piece has an item, and then has every item in its place.
+
+These are proved of single calls:
+- The arithmetic finds the lowest position that two strides share, whenever there is one.
+- A loan has just the selected items, in order. Whatever a piece holds when it's given back goes to its positions, and no other item changes.
+- Each way of dividing gives each part just the items that it should have.
+- A refused call changes nothing, and hands back the piece or array that it was given.
+- A piece is accepted exactly when it carries the array's id.
+
+The proofs are checked for items of Int. That two arrays have different ids is a matter of chance (122 random bits), so don't give two arrays fakes of `Random` with the same seed.
+
+Only tested, mostly against a plain model: the three Selection constructors, edits through `items()` and `get`, the order of the items after `deal` and `extract`, which position a refusal names when several would do, the messages, and use from several tasks or threads. Other indexes and counts are checked at run time: an index that's outside a piece, or dealing into no pieces, panics.
