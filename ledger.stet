@@ -84,7 +84,6 @@ pub fn Ledger.first_shared(self, stride: Stride) -> Size? {
 
   var lowest: Size? = none
   for _, loan in @loans {
-    invariant if lowest is some(first) { stride.has(first) }
     invariant every number: LoanNumber, position: Int {
       if stride.has(position) and @awaits(number, position) and not _rest.has(number) {
         lowest is some(first) and first <= position
@@ -123,7 +122,6 @@ proof fn removal_size(set: SpecSet<Int>, list: [Int]) {
   if list.last() is some(last) and every position in list { set.has(position) } {
     earlier = list[..list.size - 1]
     removal_size(set, earlier)
-    prove set.difference(SpecSet.of(earlier)).has(last)
     prove set.difference(SpecSet.of(list)) == set.difference(SpecSet.of(earlier)).without(last)
   }
 }

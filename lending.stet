@@ -93,7 +93,6 @@ pub inline fn LendingArray.lend(edit self, selection: Selection) -> Piece<T> fai
 
   positions = @free_positions(selection)
   items = move_out(edit @slots, positions)
-  proof count_range(@slots, slot => slot is none)
   @out_count += items.size
   Piece(@id, @ledger.open(positions, @slots.size), positions, items)
 }
@@ -148,7 +147,6 @@ fn LendingArray.free_prefix(self, positions: Positions) -> Size {
   // Comparing a short stride with each of many loans is slower than looking at its slots.
   if stride.size < @ledger.loan_count() { return 0 }
 
-  proof lists_its_positions(stride)
   if @ledger.first_shared(stride) is some(shared) { stride.index_of(shared) } else { stride.size }
 }
 

@@ -14,7 +14,6 @@ type Form = strided(Stride) | listed(List<Size>)
 pub fn Positions.strided(stride: Stride) -> Positions {
   claim result.list() == stride.list() and result.stride() == stride
 
-  proof lists_its_positions(stride)
   Positions { form: :strided(stride) }
 }
 

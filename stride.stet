@@ -28,7 +28,6 @@ pub fn Stride.at(self, index: Int) -> Size {
   require 0 <= index < @size
   claim result == @list()[index]
 
-  proof scaling_keeps_order(index, @size - 1, @step)
   @start + index * @step
 }
 
@@ -96,14 +95,13 @@ fn first_landing(later: Stride, earlier: Stride) -> Size? {
     }
   } by {
     count = (position - later.start) / later.step
-    prove position == later.start + count * later.step
+
+    // Remainders repeat after `earlier.step` steps, so any landing implies one before that.
     factor_reduces(offset, later.step, count, earlier.step)
     prove reaches(offset, later.step, earlier.step, count % earlier.step)
-    if found is some(steps) { scaling_keeps_order(steps, count, later.step) }
   }
 
   steps = try found
-  proof index_splits(steps, 0, later.step)
   if steps >= later.size { return none }
   position = later.start + steps * later.step
   if (position - earlier.start) / earlier.step < earlier.size { position } else { none }
@@ -137,7 +135,6 @@ fn steps_to_multiple(offset: Int, step: Int, modulus: Int) -> Int? {
     }
   } by {
     steps_give_laps(offset, step, modulus, count)
-    if found is some(laps) { scaling_keeps_order(laps, count * step / modulus, modulus) }
   }
 
   laps = try found
