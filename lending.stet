@@ -9,7 +9,6 @@ import ./piece as pieces
 import ./positions { Positions }
 import ./selection as selections
 import ./slots { has_moved, into_slots, move_in, move_out }
-import ./stride { lists_its_positions }
 
 must only panic explicitly
 

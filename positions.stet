@@ -1,6 +1,6 @@
 // The positions that a piece's items came from.
 
-import ./stride { Stride, lists_its_positions }
+import ./stride { Stride }
 
 must only panic explicitly
 
