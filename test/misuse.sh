@@ -1,0 +1,66 @@
+#!/bin/sh
+# Checks that a program which would break the package's rules doesn't compile. No test or claim can
+# see that, so this adds the package to a project of its own, as a user would, and tries each line.
+set -eu
+
+package=$PWD
+project=$(mktemp -d)
+trap 'rm -rf "$project"' EXIT
+cd "$project"
+cp "$package/package.stet" .
+stet add "$package" local/lending > output 2>&1 || { cat output; exit 1; }
+echo '  may use Random' >> package.stet
+status=0
+
+# Checks a program that ends with this line. `array` has lent `piece`, and `other` has lent `foreign`.
+check() {
+  cat > main.stet <<END
+import local/lending { LendingArray, Piece, Selection }
+
+fn main() {
+  var array = LendingArray<Int>.new([1, 2]), other = LendingArray<Int>.new([3, 4])
+  var piece = array.lend(Selection.range(0, 1)), foreign = other.lend(Selection.range(0, 1))
+  $1
+}
+END
+  stet check main.stet > output 2>&1
+}
+
+report() {
+  echo "$1"
+  cat output
+  status=1
+}
+
+allow() { check "$1" || report "This should compile: $1"; }
+
+# The line has to have errors with this code and no other, so that a typo can't pass as a refusal.
+refuse() {
+  if check "$2"; then report "This shouldn't compile: $2"; return; fi
+  errors=$(sed -n 's/^\([^:]*:[0-9]*\):[0-9]*: error: \([a-z-]*\):.*/\1 \2/p' output | sort -u)
+  [ "$errors" = "main.stet:6 $1" ] || report "This should be refused as $1: $2"
+}
+
+# A copy of a piece would hold the same positions.
+allow 'array.give_back(piece)'
+refuse use-after-move 'array.give_back(piece); array.give_back(piece)'
+refuse use-after-move 'array.give_back(piece); piece.items()[0] = 5'
+refuse use-after-move '_ = piece.deal(2); array.give_back(piece)'
+refuse unmet-trait '_ = copy piece'
+refuse unmet-trait '_ = List.filled(2, piece)'
+
+# A copy of an array would accept the original's pieces, and lend the same positions.
+allow 'var moved = array; moved.give_back(piece); _ = moved.recover()'
+refuse use-after-move 'var twin = array; twin.give_back(piece); _ = array.size()'
+refuse use-after-move '_ = array.recover(); array.give_back(piece)'
+refuse unmet-trait '_ = copy array'
+
+# A failure hands back a piece or an array, so it can't be a way to copy one.
+allow 'other.give_back(piece) catch e { array.give_back(e.piece) }'
+refuse use-after-move 'other.give_back(piece) catch e { _ = e.piece.deal(1); _ = e.piece.deal(1) }'
+refuse unmet-trait 'other.give_back(piece) catch e { _ = copy e }'
+allow '_ = array.recover() catch e { e.array.recover() }'
+refuse use-after-move '_ = array.recover() catch e { _ = e.array.recover(); e.array.recover() }'
+refuse unmet-trait '_ = array.recover() catch e { _ = copy e; return }'
+
+exit $status
