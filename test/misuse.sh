@@ -63,4 +63,25 @@ allow '_ = array.recover() catch e { e.array.recover() }'
 refuse use-after-move '_ = array.recover() catch e { _ = e.array.recover(); e.array.recover() }'
 refuse unmet-trait '_ = array.recover() catch e { _ = copy e; return }'
 
+# Changing whose piece it is, or making one, would get it past an array that didn't lend it.
+refuse private-field 'other.id = array.id'
+refuse private-field 'piece.lender = foreign.lender'
+refuse not-public '_ = Piece<Int>.new(todo(), todo(), todo(), [7])'
+
+# These record what's out, and where it belongs.
+refuse private-field 'array.slots[0] = 7'
+refuse private-field 'array.ledger = other.ledger'
+refuse private-field 'piece.loan = foreign.loan'
+refuse private-field 'piece.positions = foreign.positions'
+refuse private-field 'piece.contents.clear()'
+refuse not-public '_ = piece.into_parts()'
+allow '_ = array.out_count'
+refuse private-field 'array.out_count = 0'
+
+# An item can be changed in place, but not added or taken away.
+allow 'piece.items()[0] = 7'
+refuse unknown-member '_ = piece.items().pop()'
+allow 'if edit array.get(1) is some(item) { item = 7 }'
+refuse not-a-place 'array.get(1) = none'
+
 exit $status
