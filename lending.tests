@@ -100,6 +100,16 @@ test "an item that is none isn't mistaken for one that's out" {
   expect array.recover() == [none, 1]
 }
 
+test "writing none to an item doesn't put its position out" {
+  var array = LendingArray<Int?>.new([0, 1, 2])
+  var piece = array.lend(Selection.range(0, 1))
+  piece.items()[0] = none
+  if edit array.get(1) is some(item) { item = none }
+  array.give_back(piece)
+  expect not array.is_out(0) and not array.is_out(1)
+  expect array.recover() == [none, none, 2]
+}
+
 test "a refusal can be asked for without lending anything" {
   var array = tens(30)
   _ = array.lend(Selection.every_nth(4, start: 1))

@@ -4,8 +4,8 @@
 import ./ledger
 import ./lending { LendingArray, Piece, Refusal, Selection }
 
-// An array, every piece that it has out, and the item that belongs at each position.
-pub type Circulation { array: LendingArray<Int>, pieces: List<Piece<Int>>, original: List<Int> }
+// An array, every piece that it has out, and the item that was last written to each position.
+pub type Circulation { array: LendingArray<Int>, pieces: List<Piece<Int>>, latest: List<Int> }
   // No position is in two pieces.
   claim every j, later in @pieces {
     every i in 0..j { @pieces[i].is_apart_from(later) }
@@ -18,19 +18,18 @@ pub type Circulation { array: LendingArray<Int>, pieces: List<Piece<Int>>, origi
     }
   }
   // Each item is at its own position, whether that's in the array or in a piece.
-  claim @original.size == @array.size()
-  claim every position, item in @original {
-    @array.is_out(position) or @array.get(position) == item
-  }
+  claim @latest.size == @array.size()
+  claim every position, item in @latest { @array.is_out(position) or @array.get(position) == item }
   claim every piece in @pieces {
-    every index, place in piece.places() { @original.get(place) == piece.contents[index] }
+    every index, place in piece.places() { @latest.get(place) == piece.items()[index] }
   }
-  claim every method { @original == old @original }
+  // Only a write changes what belongs at a position.
+  claim every method except [write_in_piece, write_in_array] { @latest == old @latest }
 
-pub fn Circulation.new(original: [Int]) -> Circulation {
-  claim result.original == original
+pub fn Circulation.new(items: [Int]) -> Circulation {
+  claim result.latest == items
 
-  Circulation { array: LendingArray(copy original), pieces: [], original }
+  Circulation { array: LendingArray(copy items), pieces: [], latest: items }
 }
 
 // A selection is lent unless it's malformed or a piece has one of its positions.
@@ -38,7 +37,7 @@ pub fn Circulation.lend(edit self, selection: Selection) fails Refusal {
   // Opening a loan panics if the loans outgrow a Map or their counter.
   claim never panics except ["deep recursion", ledger.Ledger.open]
 
-  spec size = old @original.size
+  spec size = old @latest.size
   claim succeeds
     == (selection.fits(size) and every piece in old @pieces {
       every place in piece.places() { not selection.has(place, size) }
@@ -85,10 +84,37 @@ pub fn Circulation.deal(edit self, which: Size, count: Size) {
   prove every index, place in places { @pieces[first + index % count].places().has(place) }
 }
 
-// The array is recovered exactly when no piece has an item, and then nothing is lost or misplaced.
+// A write to a piece's item is a write to that item's position, and to no other. Any edit through
+// `items()`, such as a sort, comes to a series of these.
+pub fn Circulation.write_in_piece(edit self, which: Size, index: Size, item: Int) {
+  require which < @pieces.size, index < @pieces[which].size()
+  claim never panics
+  claim @latest == (old @latest).with_item_at((old @pieces)[which].places()[index], item)
+
+  edit piece = @pieces[which]
+  piece.items()[index] = item
+  @latest[piece.position(index)] = item
+}
+
+// The array lets an item be written exactly when no piece has its position.
+pub fn Circulation.write_in_array(edit self, position: Int, item: Int) -> Bool {
+  claim never panics
+  claim result
+    == (0 <= position < old @latest.size
+      and every piece in old @pieces { not piece.places().has(position) })
+
+  claim @latest == if result { (old @latest).with_item_at(position, item) } else { old @latest }
+
+  edit found = @array.get(position) else return false
+  found = item
+  @latest[position] = item
+  true
+}
+
+// The array is recovered exactly when no piece has an item, and then no write is lost or misplaced.
 pub fn Circulation.recover(take self) -> List<Int> {
   claim succeeds == every piece in old @pieces { piece.size() == 0 }
-  claim if succeeds { result == old @original }
+  claim if succeeds { result == old @latest }
   claim never panics
 
   Circulation { array, .. } = take self

@@ -10,13 +10,15 @@ type Gap = Int where 1 <= it <= 7
 type Few = List<Place> where it.size <= 4
 type Request = range(Place, u8) | to_end(Gap, Place) | stride(Gap, Place, u8) | list(Few)
 
-// A step's first number picks one of the pieces that are out.
+// If a step starts with a u8, that picks one of the pieces that are out.
 type Step =
   | lend(Request)
   | split_off(u8, u8)
   | deal(u8, Gap)
   | extract(u8, Request)
   | change(u8)
+  | reverse_items(u8)
+  | change_in_array(Place)
   | give_back(u8)
   | give_to_stranger(u8)
 
@@ -74,11 +76,13 @@ fn Trial.new() -> Trial {
 fn Trial.take_step(edit self, step: Step) {
   match step {
     :lend(request) => @lend(request)
+    :change_in_array(position) => @change_in_array(position)
     _ if @pieces.is_empty() => {}
     :split_off(pick, at) => @split_off(Int(pick) % @pieces.size, at)
     :deal(pick, count) => @deal(Int(pick) % @pieces.size, count)
     :extract(pick, request) => @extract(Int(pick) % @pieces.size, request)
     :change(pick) => @change(Int(pick) % @pieces.size)
+    :reverse_items(pick) => @reverse_items(Int(pick) % @pieces.size)
     :give_back(pick) => @give_back(Int(pick) % @pieces.size)
     :give_to_stranger(pick) => @give_to_stranger(Int(pick) % @pieces.size)
   }
@@ -132,6 +136,20 @@ fn Trial.extract(edit self, which: Int, request: Request) {
 fn Trial.change(edit self, which: Int) {
   for edit item in @pieces[which].items() { item += 1 }
   for position in @held[which] { @values[position] += 1 }
+}
+
+// The items trade positions, since a position goes with an index and not with an item.
+fn Trial.reverse_items(edit self, which: Int) {
+  @pieces[which].items().reverse()
+  values = @held[which].reversed().map(position => @values[position])
+  for index, position in @held[which] { @values[position] = values[index] }
+}
+
+fn Trial.change_in_array(edit self, position: Int) {
+  is_home = 0 <= position < size and not @held.flatten().has(position)
+  expect (@array.get(position) is not none) == is_home
+  if edit @array.get(position) is some(item) { item += 1 }
+  if is_home { @values[position] += 1 }
 }
 
 fn Trial.give_back(edit self, which: Int) {
