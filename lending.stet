@@ -19,7 +19,7 @@ pub type Refusal = selections.Refusal
 
 // An array can't be copied, since the copy would accept the original's pieces.
 pub unique type LendingArray<T: Owned> {
-  id: Uuid,
+  internal readonly id: Uuid,
 
   // A slot is empty while its position is out.
   slots: List<T?>,
@@ -152,6 +152,7 @@ fn LendingArray.free_prefix(self, positions: Positions) -> Size {
 // Puts each of a piece's items at its position.
 pub fn LendingArray.give_back(edit self, take piece: Piece<T>) fails ForeignPiece<T> {
   claim succeeds == (old self).is_lender_of(old piece)
+  claim succeeds == (old piece.lender == old @id)
   claim if fails refused {
     identical(self, old self) and identical(refused.piece, old piece)
   }

@@ -62,6 +62,22 @@ test "an array refuses another's piece, even one that would fit, and hands it ba
   expect lender.recover() == [0, 10, 20, 30]
 }
 
+// The proofs suppose that two arrays have different ids, and this is what makes that likely.
+test "two arrays are told apart by any one of 122 random bits" {
+  Random.bytes.answer_next(List.filled(16, u8(0)))
+  var lender = tens(1), telling_bits = 0
+  piece = lender.lend(Selection.range(0, 1))
+  for bit in 0..128 {
+    var bytes = List.filled(16, u8(0))
+    bytes[bit / 8] = u8(1 << (bit % 8))
+    Random.bytes.answer_next(bytes)
+    if not tens(1).is_lender_of(piece) { telling_bits += 1 }
+  }
+
+  expect telling_bits == 122
+  expect Random.bytes.calls.all(call => call.args.n == 16)
+}
+
 test "an array with a position out isn't recovered, and is handed back" {
   var array = tens(4)
   piece = array.lend(Selection.positions([3, 2]))

@@ -25,6 +25,8 @@ pub type Circulation { array: LendingArray<Int>, pieces: List<Piece<Int>>, lates
   }
   // Only a write changes what belongs at a position.
   claim every method except [write_in_piece, write_in_array] { @latest == old @latest }
+  // Two arrays that start with different ids always have them.
+  claim every method { @array.id == old @array.id }
 
 pub fn Circulation.new(items: [Int]) -> Circulation {
   claim result.latest == items
@@ -57,6 +59,21 @@ pub fn Circulation.give_back(edit self, which: Size) {
   claim succeeds and identical(@pieces, (old @pieces).without(which))
 
   @array.give_back(@pieces.remove(which))
+}
+
+// No other array accepts a piece, whatever either has out. The piece comes back as it was, and
+// neither array changes. This returns whether it was accepted.
+pub fn Circulation.offer(edit self, which: Size, edit stranger: Circulation) -> Bool {
+  require which < @pieces.size, stranger.array.id != @array.id
+  claim never panics
+  claim not result and identical(self, old self) and identical(stranger, old stranger)
+
+  stranger.array.give_back(@pieces.remove(which)) catch refused {
+    @pieces.insert(which, refused.piece)
+    return false
+  }
+
+  true
 }
 
 pub fn Circulation.split_off(edit self, which: Size, index: Size) {
