@@ -8,7 +8,11 @@ fn main() {
 
   // These interleave without touching, so both are lent.
   evens = words.lend(Selection.every_nth(2))
-  odd_ones = words.lend(Selection.positions([7, 1]))
+  var odds = words.lend(Selection.every_nth(2, start: 1))
+
+  // A piece is divided by its own indexes. This keeps "hen" and "bee", and gives the rest back.
+  odd_ones = odds.extract(Selection.positions([3, 0]))
+  words.give_back(odds)
 
   // This one asks for 3 and 6, and the even positions are out.
   _ = words.lend(Selection.every_nth(3, start: 3)) catch refusal {
