@@ -13,17 +13,32 @@ pub data Strided { start: Int, end: Int?, step: Int }
 
 // Selects the positions from start up to end, which is left out.
 pub fn Selection.range(start: Int, end: Int) -> Selection {
+  claim every position: Int, size: Size { result.has(position, size) == (start <= position < end) }
+  claim result.is_well_formed() == (start <= end)
+
   :strided(Strided { start, end, step: 1 })
 }
 
 // Selects start, start + step, start + 2 * step and so on, up to end, which is left out. Without an
 // end, it runs to the end of the array, and is empty if it starts there or later.
 pub fn Selection.every_nth(step: Int, start: Int = 0, end: Int? = none) -> Selection {
+  claim every position: Int, size: Size {
+    result.has(position, size)
+      == (step >= 1 and start <= position < (end else size) and (position - start) % step == 0)
+  }
+
+  claim result.is_well_formed() == (step >= 1 and start <= (end else start))
+
   :strided(Strided { start, end, step })
 }
 
 // Selects these positions, in this order.
-pub fn Selection.positions(take positions: List<Int>) -> Selection { :listed(positions) }
+pub fn Selection.positions(take positions: List<Int>) -> Selection {
+  claim every size: Size { result.is_listed_by(old positions, size) }
+  claim result.is_well_formed() == has_no_repeats(old positions)
+
+  :listed(positions)
+}
 
 // Why a selection can't be had.
 pub type Refusal =
@@ -120,14 +135,16 @@ pub spec fn Selection.has(self, position: Int, size: Int) -> Bool {
   }
 }
 
-// Whether the selection is well formed, and all of its positions exist.
-pub spec fn Selection.fits(self, size: Int) -> Bool {
-  is_well_formed = match self {
+pub spec fn Selection.is_well_formed(self) -> Bool {
+  match self {
     :strided(Strided { start, end, step }) => step >= 1 and start <= (end else start)
     :listed(list) => has_no_repeats(list)
   }
+}
 
-  is_well_formed and every position: Int {
+// Whether the selection is well formed, and all of its positions exist.
+pub spec fn Selection.fits(self, size: Int) -> Bool {
+  @is_well_formed() and every position: Int {
     if @has(position, size) { 0 <= position < size }
   }
 }
