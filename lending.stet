@@ -73,6 +73,10 @@ pub inline fn LendingArray.lend(edit self, selection: Selection) -> Piece<T> fai
     identical(self, old self) and @is_refused_for(selection, reason)
   }
 
+  claim if (old self).is_valid() and fails :already_out(position) {
+    @is_first_clash(selection, position)
+  }
+
   claim @id == old @id and @size() == (old self).size()
 
   // The piece has just the selected items, which are now out, and nothing else has changed.
@@ -100,6 +104,9 @@ pub inline fn LendingArray.lend(edit self, selection: Selection) -> Piece<T> fai
 pub fn LendingArray.refusal(self, selection: Selection) -> Refusal? {
   claim if @is_valid() { (result is none) == @can_lend(selection) }
   claim if result is some(reason) { @is_refused_for(selection, reason) }
+  claim if @is_valid() and result is some(:already_out(position)) {
+    @is_first_clash(selection, position)
+  }
 
   _ = @free_positions(selection) catch reason { return reason }
   none
@@ -109,6 +116,7 @@ pub fn LendingArray.refusal(self, selection: Selection) -> Refusal? {
 fn LendingArray.free_positions(self, selection: Selection) -> Positions fails Refusal {
   claim if @is_valid() { succeeds == @can_lend(selection) }
   claim if fails reason { @is_refused_for(selection, reason) }
+  claim if @is_valid() and fails :already_out(position) { @is_first_clash(selection, position) }
   claim if succeeds {
     selection.fits(@size()) and selection.is_listed_by(result.list(), @size())
   }
@@ -123,6 +131,12 @@ fn LendingArray.first_out(self, positions: Positions) -> Size? {
   claim if result is some(position) { positions.list().has(position) and @is_out(position) }
   claim if @is_valid() and result is none {
     every position in positions.list() { not @is_out(position) }
+  }
+
+  claim if @is_valid() and result is some(first) {
+    every index, position in positions.list() {
+      if @is_out(position) { positions.list()[..=index].has(first) }
+    }
   }
 
   for index in @free_prefix(positions)..positions.size() {
@@ -188,7 +202,9 @@ pub fn LendingArray.recover(take self) -> List<T> fails StillOut<T> {
   }
 
   claim if fails refused {
-    identical(refused.array, old self) and (old self).is_out(refused.position)
+    identical(refused.array, old self)
+      and (old self).is_out(refused.position)
+      and every lower in 0..refused.position { not (old self).is_out(lower) }
   }
 
   if @slots.find_where(slot => slot is none) is some(position) {
@@ -231,5 +247,12 @@ pub spec fn LendingArray.is_refused_for(self, selection: Selection, reason: Refu
     selection.has(position, @size()) and @is_out(position)
   } else {
     selection.has_flaw(reason, @size())
+  }
+}
+
+// Whether a selection has no fault of its own, and nothing that's out comes before this position.
+pub spec fn LendingArray.is_first_clash(self, selection: Selection, position: Int) -> Bool {
+  selection.fits(@size()) and every earlier: Int {
+    if selection.has_before(earlier, position, @size()) { not @is_out(earlier) }
   }
 }

@@ -49,6 +49,13 @@ pub fn Circulation.lend(edit self, selection: Selection) fails Refusal {
     selection.has(shared, size) and any piece in @pieces { piece.places().has(shared) }
   }
 
+  // That position is the first of the selection's that any piece has.
+  claim if fails :already_out(shared) {
+    selection.fits(size) and every piece in @pieces {
+      every place in piece.places() { not selection.has_before(place, shared, size) }
+    }
+  }
+
   @pieces.push(@array.lend(selection))
 }
 

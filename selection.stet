@@ -135,6 +135,16 @@ pub spec fn Selection.has(self, position: Int, size: Int) -> Bool {
   }
 }
 
+// Whether the selection has the position `earlier`, and comes to it before `later`.
+pub spec fn Selection.has_before(self, earlier: Int, later: Int, size: Int) -> Bool {
+  match self {
+    :strided(_) => @has(earlier, size) and earlier < later
+    :listed(list) => any index, position in list {
+      position == earlier and not list[..=index].has(later)
+    }
+  }
+}
+
 pub spec fn Selection.is_well_formed(self) -> Bool {
   match self {
     :strided(Strided { start, end, step }) => step >= 1 and start <= (end else start)
