@@ -5,7 +5,7 @@ import ./ledger { LoanNumber }
 import ./positions { Positions }
 import ./selection as selections { Refusal, Selection }
 import ./slots { filled_positions, into_slots, move_out }
-import ./stride { Stride, lists_one_hand }
+import ./stride { Stride, lists_its_positions, lists_one_hand }
 
 must only panic explicitly
 
@@ -65,12 +65,14 @@ pub fn Piece.deal(take self, count: Size) -> List<Piece<T>> {
   require count >= 1
   claim result.size == count
   claim every hand, part in result { part.is_dealt_from(old self, hand, count) }
+  claim every part in result { part.indexes_in(old self).is_sorted() }
 
   Piece { lender, loan, positions, contents } = take self
   var slots = into_slots(contents), parts = List<Piece<T>>()
   for hand in 0..count {
     invariant parts.size == hand and slots.size == positions.list().size
     invariant every earlier, part in parts { part.is_dealt_from(old self, earlier, count) }
+    invariant every part in parts { part.indexes_in(old self).is_sorted() }
     invariant every index, item in old @contents {
       if index % count >= hand { identical(slots[index], some(item)) }
     }
@@ -80,6 +82,8 @@ pub fn Piece.deal(take self, count: Size) -> List<Piece<T>> {
     indexes = Positions.strided(stride)
     part = Piece(lender, loan, positions.pick(indexes), move_out(edit slots, indexes))
     prove part.is_dealt_from(old self, hand, count)
+    proof lists_its_positions(stride)
+    prove part.indexes_in(old self) == indexes.list()
     parts.push(part)
   }
 
@@ -102,17 +106,30 @@ pub fn Piece.extract(edit self, selection: Selection) -> Piece<T> fails Refusal 
     }
   }
 
+  // The new piece is in the selection's order, and the rest keep theirs.
+  claim if succeeds {
+    selection.is_listed_by(result.indexes_in(old self), (old self).size())
+      and @indexes_in(old self).is_sorted()
+  }
+
   chosen = selections.resolve(selection, @size())
   var slots = into_slots(@contents.take())
   extracted = Piece(@lender, @loan, @positions.pick(chosen), move_out(edit slots, chosen))
   kept = filled_positions(slots)
   @contents = move_out(edit slots, kept)
   @positions = @positions.pick(kept)
+  prove extracted.indexes_in(old self) == chosen.list()
+  prove @indexes_in(old self) == kept.list()
   extracted
 }
 
 // The position of each item, in order.
 pub spec fn Piece.places(self) -> [Int] { @positions.list() }
+
+// The index that each of this piece's positions has in the whole, or -1 if it isn't there.
+pub spec fn Piece.indexes_in(self, whole: Piece<T>) -> [Int] {
+  @places().map(place => whole.places().find(place) else -1)
+}
 
 // Whether two pieces have no position in common.
 pub spec fn Piece.is_apart_from(self, other: Piece<T>) -> Bool {

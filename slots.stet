@@ -20,9 +20,12 @@ pub fn filled_positions<T: Owned>(slots: [T?]) -> Positions {
     result.list().has(position) == (0 <= position < slots.size and slots[position] is not none)
   }
 
+  claim result.list().is_sorted()
+
   var filled = List<Size>()
   for position, slot in slots {
     invariant has_no_repeats(filled) and every earlier in filled { earlier < position }
+    invariant filled.is_sorted()
     invariant every earlier in 0..position { filled.has(earlier) == (slots[earlier] is not none) }
 
     if slot is not none { filled.push(position) }
