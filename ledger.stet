@@ -13,7 +13,7 @@ pub type LoanNumber = Int
 type Loan { span: Stride, out_count: Size, out: ProofOnly<SpecSet<Int>> }
 
 pub type Ledger { loans: Map<LoanNumber, Loan>, next_number: LoanNumber }
-  claim every number, _ in @loans { number < @next_number }
+  claim every number, loan in @loans { number < @next_number and loan.out_count > 0 }
   claim every _, loan in @loans {
     every position: Int {
       if loan.out.has(position) { loan.span.has(position) }
@@ -58,6 +58,7 @@ pub fn Ledger.settle(edit self, number: LoanNumber, positions: Positions) {
   spec was_awaited = (old self).is_valid()
     and every position in positions.list() { (old self).awaits(number, position) }
   claim if was_awaited { @is_valid() }
+  claim every position in positions.list() { not @awaits(number, position) }
   claim if was_awaited {
     every other: LoanNumber, position: Int {
       if (old self).awaits(other, position) and not positions.list().has(position) {

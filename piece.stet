@@ -35,7 +35,11 @@ internal fn Piece.into_parts(take self) -> (LoanNumber, Positions, List<T>) {
   (loan, positions, contents)
 }
 
-pub fn Piece.size(self) -> Size { @contents.size }
+pub fn Piece.size(self) -> Size {
+  claim result == @places().size
+
+  @contents.size
+}
 
 // Returns the items, which can be changed in place. Whatever is at an index when the piece is given
 // back goes to that index's position.
