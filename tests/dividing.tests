@@ -1,4 +1,6 @@
 import lending { LendingArray, Piece, Selection }
+import sim
+import tasks
 
 // Each item is ten times its position.
 fn tens(size: Size) -> LendingArray<Int> {
@@ -74,4 +76,29 @@ test "a refused extraction leaves the piece whole" {
   expect piece.extract(Selection.positions([0, 5])) fails :out_of_bounds(5)
   expect piece.extract(Selection.positions([1, 1])) fails :repeated(1)
   expect positions_of(piece) == [5, 6, 7]
+}
+
+// Returns whether this panics when it's given a piece of three items.
+fn panics(selection: Selection, use: concurrent fn(take Piece<Int>)) -> Bool {
+  sim.allow_panics(1)
+  tasks.isolated(() => {
+    var array = tens(10)
+    use(array.lend(selection))
+  }) catch tasks.StopReport(_) {
+    return true
+  }
+
+  false
+}
+
+test "an index outside a piece panics, and so does dealing into no pieces" {
+  three = each(Selection.range(2, 5), Selection.positions([2, 3, 4]))
+  for index in -1..=4 {
+    expect panics(three, piece => _ = piece.position(index)) == not (0 <= index < 3)
+    expect panics(three, (take piece) => _ = piece.split_off(index)) == not (0 <= index <= 3)
+  }
+
+  for count in 0..=1 {
+    expect panics(three, (take piece) => _ = piece.deal(count)) == (count == 0)
+  }
 }
