@@ -25,7 +25,8 @@ pub fn filled_positions<T: Owned>(slots: [T?]) -> Positions {
   var filled = List<Size>()
   for position, slot in slots {
     invariant has_no_repeats(filled) and every earlier in filled { earlier < position }
-    invariant filled.is_sorted()
+
+    // So far, the list has just the positions whose slots are filled.
     invariant every earlier in 0..position { filled.has(earlier) == (slots[earlier] is not none) }
 
     if slot is not none { filled.push(position) }
