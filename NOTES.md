@@ -8,9 +8,10 @@
 1. No position is ever out in two pieces at once.
 2. A selection that's inside the array and touches nothing that's out is always lent, however it interleaves with other loans.
 3. A refusal for a clash names a position that was asked for and is out, and no refusal changes or loses anything.
-4. Every item goes back to the position that it came from, however its piece was divided, and in whatever order the parts return.
+4. Every item goes back to the position that it came from, with any changes that were made to it, however its piece was divided, and in whatever order the parts return.
 5. A piece is accepted by the array that lent it, and by no other.
 6. The whole array can be recovered when every position is back, and only then.
+7. A user can't copy a piece or an array, or change which array a piece belongs to. Rules 1 and 5 rest on this.
 
 ## Other rules
 - A selection is checked for its own faults before it's checked for clashes.

@@ -56,19 +56,27 @@ A piece is divided by its own indexes, which start at 0, and not by the array's 
 Lending and giving back take time in proportion to the piece, and `deal` and `extract` to the piece that's divided. A range or a stride is compared with each open loan by Euclid's algorithm, so finding a clash doesn't depend on how long they are. The array looks at the positions themselves only for a list, for a stride that has fewer positions than there are loans, or when arithmetic points into a loan that's a list or is partly back.
 
 ## What's proved
-proved.stet has these for an array and all of its pieces, through any series of loans, divisions and returns:
+proved.stet has these for an array and all of its pieces, through any series of loans, divisions, returns and writes through `items()` or `get`:
 - No position is in two pieces at once.
-- A selection that's well formed and inside the array is lent unless a piece has one of its positions. A clash names a position that's both selected and in a piece.
-- Every item stays with its own position, and an array accepts its own pieces at any time.
+- A selection that's well formed and inside the array is lent unless a piece has one of its positions. A clash names the first such position in the selection's order, and is only reported if the selection has no fault of its own.
+- Each position has the item that was last written to it, or else the one that it started with, whether it's in the array or in a piece. `get` reaches an item exactly when no piece has its position.
+- An array accepts its own pieces at any time. An array with another id never does: it hands the piece back as it was, and neither array changes.
 - The array is recovered exactly when no piece has an item, and then has every item in its place.
+- None of these steps panics, if its indexes and counts are in range. That leaves out running out of memory or stack, and `Ledger.open`, which panics if there are more loans than a Map can hold or an Int can count.
 
 These are proved of single calls:
+- `Selection.range`, `every_nth` and `positions` select the positions that the table above says.
 - The arithmetic finds the lowest position that two strides share, whenever there is one.
 - A loan has just the selected items, in order. Whatever a piece holds when it's given back goes to its positions, and no other item changes.
-- Each way of dividing gives each part just the items that it should have.
-- A refused call changes nothing, and hands back the piece or array that it was given.
+- Each way of dividing gives each part just the items that it should have. They keep their order, except that an extracted piece is in its selection's order.
+- A refused call changes nothing, gives a reason that's true, and hands back the piece or array that it was given. StillOut names the lowest position that's out.
 - A piece is accepted exactly when it carries the array's id.
 
-The proofs are checked for items of Int. That two arrays have different ids is a matter of chance (122 random bits), so don't give two arrays fakes of `Random` with the same seed.
+Where the proofs stop:
+- They're checked for items of Int. Items of Text, optional items and items that can't be copied are tested.
+- They suppose that two arrays have different ids, which is a matter of chance. A test shows that each of an id's 122 random bits counts. Don't give two arrays fakes of `Random` with the same seed.
+- They suppose that a user can't copy a piece or an array, make a piece, or change the fields of either. The compiler enforces that, and test/misuse.sh tests that it rejects such programs in a project that has added the package.
 
-Only tested, mostly against a plain model: the three Selection constructors, edits through `items()` and `get`, the order of the items after `deal` and `extract`, which position a refusal names when several would do, the messages, and use from several tasks or threads. Other indexes and counts are checked at run time: an index that's outside a piece, or dealing into no pieces, panics.
+Only tested, mostly against a plain model: which fault is named when a selection has several of its own, `every_nth`'s defaults, the messages, that a clash is found without visiting a stride's positions, and use from several tasks or threads.
+
+Checked at run time: an index that's outside a piece, or dealing into no pieces, panics.
