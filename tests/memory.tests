@@ -1,4 +1,5 @@
 import lending { LendingArray, Piece, Selection }
+import runtime
 import tasks
 
 const size = 4096
@@ -20,5 +21,47 @@ test "chunks that are cut from the front of a piece don't each keep room for the
     }
 
     expect array.out_count == 0
+  })
+}
+
+type Few = Int where 1 <= it <= 5
+type Percent = Int where 0 <= it <= 100
+
+// `trim` splits a few items off at a time, until that much of the piece is left.
+type Division = split_off(Percent) | trim(Percent) | deal(Few) | extract(Few)
+type Divisions = List<(u8, Division)> where it.size <= 12
+
+fn divide(edit pieces: List<Piece<Int>>, which: Int, division: Division) {
+  whole = pieces[which].size()
+  match division {
+    :split_off(kept) => pieces.push(pieces[which].split_off(whole * kept / 100))
+    :trim(kept) => while pieces[which].size() > whole * kept / 100 {
+      pieces.push(pieces[which].split_off(pieces[which].size() * 9 / 10))
+    }
+    :deal(count) => pieces.append(pieces.remove(which).deal(count))
+    :extract(step) => pieces.push(pieces[which].extract(Selection.every_nth(step)))
+  }
+}
+
+fn memory_left() -> Int {
+  runtime.read(:memory_left) else panic("the test sets a limit")
+}
+
+test "however it's divided, a piece has room for at most twice its items" (divisions: Divisions) {
+  // A list that grew to this size by doubling would have room for almost twice as many.
+  lent = 1025
+  selection = each(Selection.range(0, lent), Selection.positions(List.filled_by(lent, n => n)))
+  tasks.isolated(limits, () => {
+    var array = LendingArray(List.filled(size, 0))
+    var pieces: List<Piece<Int>> = [array.lend(selection)]
+    for (pick, division) in divisions { divide(edit pieces, Int(pick) % pieces.size, division) }
+
+    // Dropping a piece shows what it held. An item and its position take 8 bytes each.
+    while pieces.last() is some(last) {
+      allowed = 2 * 16 * last.size() + 128
+      before = memory_left()
+      _ = pieces.pop()
+      expect memory_left() - before <= allowed
+    }
   })
 }
