@@ -53,7 +53,9 @@ Add it to a program with `stet add DIR local/lending`, where DIR is this folder.
 A piece is divided by its own indexes, which start at 0, and not by the array's positions. Neither a piece nor an array can be copied, so giving a piece back twice doesn't compile. If you drop a piece, its positions stay out, and the array can't be recovered.
 
 ## Cost
-Lending and giving back take time in proportion to the piece, and `deal` and `extract` to the piece that's divided. A range or a stride is compared with each open loan by Euclid's algorithm, so finding a clash doesn't depend on how long they are. The array looks at the positions themselves only for a list, for a stride that has fewer positions than there are loans, or when arithmetic points into a loan that's a list or is partly back.
+Lending and giving back take time in proportion to the piece, and `deal` and `extract` to the piece that's divided. `split_off` takes it in proportion to the new piece, on average, so cut many chunks from the end and not from the front. A piece keeps room for at most twice its items.
+
+A range or a stride is compared with each open loan by Euclid's algorithm, so finding a clash doesn't depend on how long they are. The array looks at the positions themselves only for a list, for a stride that has fewer positions than there are loans, or when arithmetic points into a loan that's a list or is partly back.
 
 ## What's proved
 proved.stet has these for an array and all of its pieces, through any series of loans, divisions, returns and writes through `items()` or `get`:

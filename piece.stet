@@ -16,8 +16,12 @@ pub unique type Piece<T: Owned> {
   internal readonly loan: LoanNumber,
   internal readonly positions: Positions,
   internal readonly contents: List<T>,
+
+  // How many items its lists have room for, since a List keeps its room when it's split.
+  room: Size,
 }
   claim @contents.size == @positions.list().size
+  claim @room <= 2 * @contents.size
 
 internal fn Piece.new(
   lender: Uuid,
@@ -27,7 +31,7 @@ internal fn Piece.new(
 ) -> Piece<T> {
   proved require contents.size == positions.list().size
 
-  Piece { lender, loan, positions, contents }
+  Piece { lender, loan, room: contents.size, positions, contents }
 }
 
 internal fn Piece.into_parts(take self) -> (LoanNumber, Positions, List<T>) {
@@ -60,7 +64,16 @@ pub fn Piece.split_off(edit self, index: Int) -> Piece<T> {
   claim @places() == (old self).places()[..index]
     and result.places() == (old self).places()[index..]
 
-  Piece(@lender, @loan, @positions.split_off(index), @contents.split_off(index))
+  tail = Piece(@lender, @loan, @positions.split_off(index), @contents.split_off(index))
+
+  // Shrinking moves the items that stay, so it waits until more than that have been split off.
+  if 2 * index < @room {
+    @positions.shrink_to_fit()
+    @contents.shrink_to_fit()
+    @room = index
+  }
+
+  tail
 }
 
 // Deals the items into this many pieces, as cards are dealt, so the first piece has the indexes 0,
@@ -71,7 +84,7 @@ pub fn Piece.deal(take self, count: Size) -> List<Piece<T>> {
   claim every hand, part in result { part.is_dealt_from(old self, hand, count) }
   claim every part in result { part.indexes_in(old self).is_sorted() }
 
-  Piece { lender, loan, positions, contents } = take self
+  Piece { lender, loan, positions, contents, .. } = take self
   var slots = into_slots(contents), parts = List<Piece<T>>()
   for hand in 0..count {
     invariant parts.size == hand and slots.size == positions.list().size
@@ -120,8 +133,7 @@ pub fn Piece.extract(edit self, selection: Selection) -> Piece<T> fails Refusal 
   var slots = into_slots(@contents.take())
   extracted = Piece(@lender, @loan, @positions.pick(chosen), move_out(edit slots, chosen))
   kept = filled_positions(slots)
-  @contents = move_out(edit slots, kept)
-  @positions = @positions.pick(kept)
+  self = Piece(@lender, @loan, @positions.pick(kept), move_out(edit slots, kept))
   prove extracted.indexes_in(old self) == chosen.list()
   prove @indexes_in(old self) == kept.list()
   extracted

@@ -72,6 +72,13 @@ pub fn Positions.split_off(edit self, index: Size) -> Positions {
   }
 }
 
+// Frees the room of any positions that have been split off.
+pub fn Positions.shrink_to_fit(edit self) {
+  claim @list() == (old self).list()
+
+  if edit @form is :listed(list) { list.shrink_to_fit() }
+}
+
 // Returns the positions as a stride, unless they're kept as a list.
 pub fn Positions.stride(self) -> Stride? {
   claim if result is some(stride) { @list() == stride.list() }

@@ -112,6 +112,7 @@ fn resolve_listed(list: [Int], size: Size) -> Positions fails Refusal {
   claim if fails reason { Selection.listed(list).has_flaw(reason, size) }
 
   var checked = List<Size>(), seen = Set<Int>()
+  checked.reserve_exact(list.size)
   for index, position in list {
     invariant checked == list[..index] and has_no_repeats(checked)
     invariant every earlier in checked { earlier < size }

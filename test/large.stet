@@ -61,6 +61,11 @@ fn main() {
     [thirds, tail, piece]
   })
 
+  try_pattern("one range, split a million times", (edit array) => {
+    var piece = array.lend(Selection.range(0, size))
+    List.filled_by(size / 10, _ => piece.split_off(piece.size() - 10))
+  })
+
   try_pattern("one shuffled list", (edit array) => {
     [array.lend(Selection.positions(List.filled_by(size, n => n * 7919 % size)))]
   })

@@ -56,9 +56,10 @@ test "however it's divided, a piece has room for at most twice its items" (divis
     var pieces: List<Piece<Int>> = [array.lend(selection)]
     for (pick, division) in divisions { divide(edit pieces, Int(pick) % pieces.size, division) }
 
-    // Dropping a piece shows what it held. An item and its position take 8 bytes each.
+    // Dropping a piece shows what it held. An item and its position take 8 bytes each, and the
+    // allocator rounds each of their two lists up by less than 128.
     while pieces.last() is some(last) {
-      allowed = 2 * 16 * last.size() + 128
+      allowed = 2 * 16 * last.size() + 2 * 128
       before = memory_left()
       _ = pieces.pop()
       expect memory_left() - before <= allowed
