@@ -142,6 +142,13 @@ test "arithmetic alone clears a stride, or leads straight to its first clash" {
   expect array.refusal(Selection.every_nth(100, start: 1)) == :already_out(401)
 }
 
+test "a list that's out elsewhere doesn't stop arithmetic from finding a clash" {
+  var array = tens(1000)
+  _ = array.lend(Selection.positions([0]))
+  _ = array.lend(Selection.range(999, 1000))
+  expect array.free_prefix(selections.resolve(Selection.every_nth(2, start: 1), 1000)) == 499
+}
+
 test "a stride may pass between the positions of a list" {
   var array = tens(10)
   _ = array.lend(Selection.positions([7, 1]))
