@@ -149,6 +149,35 @@ test "a list that's out elsewhere doesn't stop arithmetic from finding a clash" 
   expect array.free_prefix(selections.resolve(Selection.every_nth(2, start: 1), 1000)) == 499
 }
 
+type Place = Int where 0 <= it < 200
+type Gap = Int where 1 <= it <= 7
+type Places = List<Place> where it.size <= 4
+type Request = stride(Gap, Place, Place) | list(Places)
+type Requests = List<Request> where it.size <= 5
+
+// The claims would allow `free_prefix` to return 0 every time. The stride here is long enough for
+// arithmetic to be the quicker way.
+test "whatever loans are out whole, no slot before a long stride's first clash is visited" (
+  loans: Requests,
+  step: Gap,
+  start: Place,
+) {
+  var array = tens(400)
+  for loan in loans {
+    selection = match loan {
+      :stride(gap, a, b) => Selection.every_nth(gap, min(a, b), max(a, b))
+      :list(places) => Selection.positions(places.map(place => Int(place)))
+    }
+
+    if array.refusal(selection) is none { _ = array.lend(selection) }
+  }
+
+  wanted = selections.resolve(Selection.every_nth(step, start), 400)
+  var free = 0
+  while free < wanted.size() and not array.is_out(wanted.at(free)) { free += 1 }
+  expect array.free_prefix(wanted) == free
+}
+
 test "a stride may pass between the positions of a list" {
   var array = tens(10)
   _ = array.lend(Selection.positions([7, 1]))
