@@ -55,7 +55,7 @@ A piece is divided by its own indexes, which start at 0, and not by the array's 
 ## Cost
 Lending and giving back take time in proportion to the piece, and `deal` and `extract` to the piece that's divided. `split_off` takes it in proportion to the new piece, on average, so cut many chunks from the end and not from the front. A piece keeps room for at most twice its items.
 
-A range or a stride is compared with each open loan by Euclid's algorithm, so finding a clash doesn't depend on how long they are. The array looks at the positions themselves only for a list, for a stride that has fewer positions than there are loans, or when arithmetic points into a loan that's a list or is partly back.
+A range or a stride is compared by arithmetic with each range or stride that's out, and with each position of a list that's out, so finding a clash doesn't depend on how long the strides are. The array visits a selection's positions only if it's a list, if it has fewer of them than those comparisons, or if it meets a part that's back of a loan that's still open.
 
 ## What's proved
 proved.stet has these for an array and all of its pieces, through any series of loans, divisions, returns and writes through `items()` or `get`:

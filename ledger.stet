@@ -1,22 +1,22 @@
-// The loans that an array has open, each kept as one stride however many positions it has.
+// The loans that an array has open, each with the positions that it was lent.
 
 import ./positions { Positions, has_no_repeats }
-import ./stride { Stride, lists_its_positions }
+import ./stride { Stride }
 
 must only panic explicitly
 
 // Names a loan. Every part of a divided piece has the number of the loan that it came from.
 pub type LoanNumber = Int
 
-// A loan stays open until all of its positions are back. Its span doesn't shrink as parts return,
-// so a position in the span may be out, and one that's in no span isn't.
-type Loan { span: Stride, out_count: Size, out: ProofOnly<SpecSet<Int>> }
+// A loan stays open until all of its positions are back. They aren't removed as parts return, so a
+// position that a loan has may be out, and one that no loan has isn't.
+type Loan { positions: Positions, out_count: Size, out: ProofOnly<SpecSet<Int>> }
 
 pub type Ledger { loans: Map<LoanNumber, Loan>, next_number: LoanNumber }
   claim every number, loan in @loans { number < @next_number and loan.out_count > 0 }
   claim every _, loan in @loans {
     every position: Int {
-      if loan.out.has(position) { loan.span.has(position) }
+      if loan.out.has(position) { loan.positions.list().has(position) }
     }
   }
 
@@ -28,9 +28,20 @@ pub fn Ledger.new() -> Ledger {
 
 pub fn Ledger.loan_count(self) -> Size { @loans.size }
 
-// Opens a loan of some positions of an array that has this size.
-pub fn Ledger.open(edit self, positions: Positions, array_size: Size) -> LoanNumber {
-  proved require every position in positions.list() { 0 <= position < array_size }
+// Whether `first_shared` would make at most this many comparisons. It makes one for each loan
+// that's a stride, and one for each position of a list.
+pub fn Ledger.is_searchable_within(self, comparisons: Size) -> Bool {
+  if comparisons < @loan_count() { return false }
+  var left = comparisons
+  for _, loan in @loans {
+    needed = if loan.positions.stride() is none { loan.positions.size() } else { 1 }
+    left = Size.of(left - needed) else return false
+  }
+
+  true
+}
+
+pub fn Ledger.open(edit self, positions: Positions) -> LoanNumber {
   claim if (old self).is_valid() { @is_valid() }
   claim every position in positions.list() { @awaits(result, position) }
   claim every number: LoanNumber, position: Int {
@@ -40,12 +51,8 @@ pub fn Ledger.open(edit self, positions: Positions, array_size: Size) -> LoanNum
   number = @next_number
   @next_number += 1
   if positions.size() == 0 { return number }
-
-  // A list has no pattern to do arithmetic on, so its positions could be anywhere.
-  span = positions.stride() else Stride(0, array_size)
-  proof lists_its_positions(span)
   @loans[number] = Loan {
-    span,
+    positions,
     out_count: positions.size(),
     out: proof_only(SpecSet.of(positions.list())),
   }
@@ -76,7 +83,7 @@ pub fn Ledger.settle(edit self, number: LoanNumber, positions: Positions) {
   if loan.out_count == 0 { _ = @loans.swap_remove(number) }
 }
 
-// Returns the lowest position that a stride shares with any loan's span.
+// Returns the lowest position that a stride shares with any open loan.
 pub fn Ledger.first_shared(self, stride: Stride) -> Size? {
   claim if result is some(first) { stride.has(first) }
   claim every position: Int {
@@ -91,7 +98,7 @@ pub fn Ledger.first_shared(self, stride: Stride) -> Size? {
       }
     }
 
-    shared = stride.first_shared(loan.span) else continue
+    shared = loan.positions.first_shared(stride) else continue
     lowest = min(shared, lowest else shared)
   }
 

@@ -97,7 +97,7 @@ pub inline fn LendingArray.lend(edit self, selection: Selection) -> Piece<T> fai
   positions = @free_positions(selection)
   items = move_out(edit @slots, positions)
   @out_count += items.size
-  Piece(@id, @ledger.open(positions, @slots.size), positions, items)
+  Piece(@id, @ledger.open(positions), positions, items)
 }
 
 // Returns why `lend` would refuse a selection, or none if it wouldn't. Nothing is moved.
@@ -147,8 +147,8 @@ fn LendingArray.first_out(self, positions: Positions) -> Size? {
   none
 }
 
-// Returns how many of these positions, from the first, arithmetic alone shows not to be out. If the
-// loans are strides and none is partly back, that's all of them, or else the next one is a clash.
+// Returns how many of these positions, from the first, arithmetic alone shows not to be out. If no
+// loan is partly back, that's all of them, or else the next one is a clash.
 fn LendingArray.free_prefix(self, positions: Positions) -> Size {
   claim result <= positions.list().size
   claim if @is_valid() {
@@ -157,8 +157,8 @@ fn LendingArray.free_prefix(self, positions: Positions) -> Size {
 
   stride = positions.stride() else return 0
 
-  // Comparing a short stride with each of many loans is slower than looking at its slots.
-  if stride.size < @ledger.loan_count() { return 0 }
+  // Comparing a short stride with many loans, or long lists, is slower than looking at its slots.
+  if not @ledger.is_searchable_within(stride.size) { return 0 }
 
   if @ledger.first_shared(stride) is some(shared) { stride.index_of(shared) } else { stride.size }
 }

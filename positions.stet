@@ -1,6 +1,6 @@
 // The positions that a piece's items came from.
 
-import ./stride { Stride }
+import ./stride { Stride, lists_its_positions }
 
 must only panic explicitly
 
@@ -77,6 +77,22 @@ pub fn Positions.shrink_to_fit(edit self) {
   claim @list() == (old self).list()
 
   if edit @form is :listed(list) { list.shrink_to_fit() }
+}
+
+// Returns the lowest of these positions that a stride has, without visiting the stride's own.
+pub fn Positions.first_shared(self, other: Stride) -> Size? {
+  claim if result is some(first) { @list().has(first) and other.has(first) }
+  claim every position in @list() {
+    if other.has(position) { result is some(first) and first <= position }
+  }
+
+  match @form {
+    :strided(stride) => {
+      proof lists_its_positions(stride)
+      stride.first_shared(other)
+    }
+    :listed(list) => list.filter(position => other.lands_on(position)).min()
+  }
 }
 
 // Returns the positions as a stride, unless they're kept as a list.

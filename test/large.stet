@@ -36,7 +36,8 @@ fn strides(edit array: LendingArray<Int>, step: Int) -> List<Piece<Int>> {
 // Asks many times for a stride whose only clash is at its far end.
 fn refuse_often() {
   var array = LendingArray(List.filled(size, 0))
-  _ = array.lend(Selection.every_nth(2))
+  _ = array.lend(Selection.positions([2, 0]))
+  _ = array.lend(Selection.every_nth(2, start: 4))
   _ = array.lend(Selection.range(size - 1, size))
   started = Clock.monotonic()
   for _ in 0..1_000_000 {
