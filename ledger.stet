@@ -49,7 +49,7 @@ pub fn Ledger.open(edit self, positions: Positions) -> LoanNumber {
   }
 
   number = @next_number
-  @next_number += 1
+  @next_number = number.checked_add(1) else too_many_loans()
   if positions.size() == 0 { return number }
   @loans[number] = Loan {
     positions,
@@ -59,6 +59,9 @@ pub fn Ledger.open(edit self, positions: Positions) -> LoanNumber {
 
   number
 }
+
+// This is a function so that proved.stet can allow this one panic, and no other.
+pub fn too_many_loans() -> never { panic("an array has made more loans than an Int can count") }
 
 // Records that some of a loan's positions are back, and closes the loan if they're its last.
 pub fn Ledger.settle(edit self, number: LoanNumber, positions: Positions) {

@@ -29,6 +29,7 @@ pub type Circulation { array: LendingArray<Int>, pieces: List<Piece<Int>>, lates
   claim every method { @array.id == old @array.id }
 
 pub fn Circulation.new(items: [Int]) -> Circulation {
+  claim never panics
   claim result.latest == items
 
   Circulation { array: LendingArray(copy items), pieces: [], latest: items }
@@ -36,8 +37,7 @@ pub fn Circulation.new(items: [Int]) -> Circulation {
 
 // A selection is lent unless it's malformed or a piece has one of its positions.
 pub fn Circulation.lend(edit self, selection: Selection) fails Refusal {
-  // Opening a loan panics if the loans outgrow a Map or their counter.
-  claim never panics except ["deep recursion", ledger.Ledger.open]
+  claim never panics except ["deep recursion", ledger.too_many_loans]
 
   spec size = old @latest.size
   claim succeeds
@@ -57,6 +57,14 @@ pub fn Circulation.lend(edit self, selection: Selection) fails Refusal {
   }
 
   @pieces.push(@array.lend(selection))
+}
+
+// Asking first gives a refusal exactly when lending would.
+pub fn Circulation.refusal(self, selection: Selection) -> Refusal? {
+  claim never panics except ["deep recursion"]
+  claim (result is none) == @array.can_lend(selection)
+
+  @array.refusal(selection)
 }
 
 // Any piece is accepted by its lender at any time.
