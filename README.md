@@ -64,7 +64,7 @@ proved.stet has these for an array and all of its pieces, through any series of 
 - Each position has the item that was last written to it, or else the one that it started with, whether it's in the array or in a piece. `get` reaches an item exactly when no piece has its position.
 - An array accepts its own pieces at any time. An array with another id never does: it hands the piece back as it was, and neither array changes.
 - The array is recovered exactly when no piece has an item, and then has every item in its place.
-- None of these steps panics, if its indexes and counts are in range, and nor do `new` and `refusal`. That leaves out running out of memory or stack, and making more loans than an Int can count.
+- Each of these steps comes to an end. None of them panics, if its indexes and counts are in range, and nor do `new` and `refusal`. That leaves out running out of memory or stack, and making more loans than an Int can count.
 
 These are proved of single calls:
 - `Selection.range`, `every_nth` and `positions` select the positions that the table above says.

@@ -38,6 +38,7 @@ pub fn Circulation.new(items: [Int]) -> Circulation {
 // A selection is lent unless it's malformed or a piece has one of its positions.
 pub fn Circulation.lend(edit self, selection: Selection) fails Refusal {
   claim never panics except ["deep recursion", ledger.too_many_loans]
+  claim terminates
 
   spec size = old @latest.size
   claim succeeds
@@ -62,6 +63,7 @@ pub fn Circulation.lend(edit self, selection: Selection) fails Refusal {
 // Asking first gives a refusal exactly when lending would.
 pub fn Circulation.refusal(self, selection: Selection) -> Refusal? {
   claim never panics except ["deep recursion"]
+  claim terminates
   claim (result is none) == @array.can_lend(selection)
 
   @array.refusal(selection)
@@ -71,6 +73,7 @@ pub fn Circulation.refusal(self, selection: Selection) -> Refusal? {
 pub fn Circulation.give_back(edit self, which: Size) {
   require which < @pieces.size
   claim never panics
+  claim terminates
   claim succeeds and identical(@pieces, (old @pieces).without(which))
 
   @array.give_back(@pieces.remove(which))
@@ -81,6 +84,7 @@ pub fn Circulation.give_back(edit self, which: Size) {
 pub fn Circulation.offer(edit self, which: Size, edit stranger: Circulation) -> Bool {
   require which < @pieces.size, stranger.array.id != @array.id
   claim never panics
+  claim terminates
   claim not result and identical(self, old self) and identical(stranger, old stranger)
 
   stranger.array.give_back(@pieces.remove(which)) catch refused {
@@ -94,6 +98,7 @@ pub fn Circulation.offer(edit self, which: Size, edit stranger: Circulation) -> 
 pub fn Circulation.split_off(edit self, which: Size, index: Size) {
   require which < @pieces.size, index <= @pieces[which].size()
   claim never panics
+  claim terminates
 
   @pieces.push(@pieces[which].split_off(index))
 }
@@ -101,6 +106,7 @@ pub fn Circulation.split_off(edit self, which: Size, index: Size) {
 pub fn Circulation.extract(edit self, which: Size, selection: Selection) fails Refusal {
   require which < @pieces.size
   claim never panics
+  claim terminates
 
   @pieces.push(@pieces[which].extract(selection))
 }
@@ -108,6 +114,7 @@ pub fn Circulation.extract(edit self, which: Size, selection: Selection) fails R
 pub fn Circulation.deal(edit self, which: Size, count: Size) {
   require which < @pieces.size, count >= 1
   claim never panics
+  claim terminates
 
   whole = @pieces.remove(which)
   spec places = whole.places()
@@ -121,6 +128,7 @@ pub fn Circulation.deal(edit self, which: Size, count: Size) {
 pub fn Circulation.write_in_piece(edit self, which: Size, index: Size, item: Int) {
   require which < @pieces.size, index < @pieces[which].size()
   claim never panics
+  claim terminates
   claim @latest == (old @latest).with_item_at((old @pieces)[which].places()[index], item)
 
   edit piece = @pieces[which]
@@ -131,6 +139,7 @@ pub fn Circulation.write_in_piece(edit self, which: Size, index: Size, item: Int
 // The array lets an item be written exactly when no piece has its position.
 pub fn Circulation.write_in_array(edit self, position: Int, item: Int) -> Bool {
   claim never panics
+  claim terminates
   claim result
     == (0 <= position < old @latest.size
       and every piece in old @pieces { not piece.places().has(position) })
@@ -148,6 +157,7 @@ pub fn Circulation.recover(take self) -> List<Int> {
   claim succeeds == every piece in old @pieces { piece.size() == 0 }
   claim if succeeds { result == old @latest }
   claim never panics
+  claim terminates
 
   Circulation { array, .. } = take self
   array.recover()
