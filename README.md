@@ -71,7 +71,7 @@ These are proved of single calls:
 - The arithmetic finds the lowest position that two strides share, whenever there is one.
 - A loan has just the selected items, in order. Whatever a piece holds when it's given back goes to its positions, and no other item changes.
 - Each way of dividing gives each part just the items that it should have. They keep their order, except that an extracted piece is in its selection's order.
-- A refused call changes nothing, gives a reason that's true, and hands back the piece or array that it was given. StillOut names the lowest position that's out.
+- A refused call changes nothing, gives a reason that's true, and hands back the piece or array that it was given. `:out_of_bounds` and `:repeated` name the selection's first position that's at fault, and StillOut names the lowest position that's out.
 - A piece is accepted exactly when it carries the array's id.
 
 Where the proofs stop:
@@ -79,6 +79,6 @@ Where the proofs stop:
 - They suppose that two arrays have different ids, which is a matter of chance. A test shows that each of an id's 122 random bits counts. Don't give two arrays fakes of `Random` with the same seed.
 - They suppose that a user can't copy a piece or an array, make a piece, or change the fields of either. The compiler enforces that, and test/misuse.sh tests that it rejects such programs in a project that has added the package.
 
-Only tested, mostly against a plain model: which fault is named when a selection has several of its own, `every_nth`'s defaults, the messages, that a clash is found without visiting a stride's positions, and use from several tasks or threads.
+Only tested, mostly against a plain model: `every_nth`'s defaults, the messages, that a clash is found without visiting a stride's positions, how much memory a piece keeps, and use from several tasks or threads.
 
 Checked at run time: an index that's outside a piece, or dealing into no pieces, panics.

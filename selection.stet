@@ -170,14 +170,34 @@ pub spec fn Selection.is_listed_by(self, positions: [Int], size: Int) -> Bool {
   is_in_order and every position: Int { positions.has(position) == @has(position, size) }
 }
 
-// Whether a reason says something true of the selection itself.
+// Whether a reason says something true of the selection itself. If it names a position, that has to
+// be the first one at fault.
 pub spec fn Selection.has_flaw(self, reason: Refusal, size: Int) -> Bool {
   match reason {
     :already_out(_) => false
-    :out_of_bounds(position) => @has(position, size) and not 0 <= position < size
-    :repeated(position) => self is :listed(list) and list.count_of(position) > 1
+    :out_of_bounds(position) =>
+      @has(position, size) and not 0 <= position < size and @is_first_at_fault(position, size)
+    :repeated(position) => self is :listed(list)
+      and list.count_of(position) > 1
+      and 0 <= position < size
+      and @is_first_at_fault(position, size)
     :bad_step(step) => self is :strided(strided) and strided.step == step and step < 1
     :ends_before_start =>
       self is :strided(strided) and strided.end is some(end) and end < strided.start
+  }
+}
+
+// Whether the selection is sound until it comes to this position, and is at fault there.
+spec fn Selection.is_first_at_fault(self, position: Int, size: Int) -> Bool {
+  match self {
+    :strided(_) => not 0 <= position < size and every earlier: Int {
+      if @has_before(earlier, position, size) { 0 <= earlier < size }
+    }
+    :listed(list) => any index, listed in list {
+      listed == position
+        and (list[..index].has(position) or not 0 <= position < size)
+        and has_no_repeats(list[..index])
+        and every earlier in list[..index] { 0 <= earlier < size }
+    }
   }
 }
