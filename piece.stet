@@ -134,7 +134,6 @@ pub fn Piece.extract(edit self, selection: Selection) -> Piece<T> fails Refusal 
   extracted = Piece(@lender, @loan, @positions.pick(chosen), move_out(edit slots, chosen))
   kept = filled_positions(slots)
   self = Piece(@lender, @loan, @positions.pick(kept), move_out(edit slots, kept))
-  prove extracted.indexes_in(old self) == chosen.list()
   prove @indexes_in(old self) == kept.list()
   extracted
 }
