@@ -50,12 +50,12 @@ Add it to a program with `stet add DIR local/lending`, where DIR is this folder.
 | `deal(count)` | Deals all the items into that many pieces, like cards. |
 | `extract(selection)` | Moves the selected items into a new piece, or fails with a Refusal. |
 
-A piece is divided by its own indexes, which start at 0, and not by the array's positions. Neither a piece nor an array can be copied, so giving a piece back twice doesn't compile. If you drop a piece, its positions stay out, and the array can't be recovered.
+A piece is divided by its own indexes, which start at 0, and not by the array's positions, so the "position" that a refused `extract` names is an index too. Neither a piece nor an array can be copied, so giving a piece back twice doesn't compile. If you drop a piece, its positions stay out, and the array can't be recovered.
 
 ## Cost
-Lending and giving back take time in proportion to the piece, and `deal` and `extract` to the piece that's divided. `split_off` takes it in proportion to the new piece, on average, so cut many chunks from the end and not from the front. A piece keeps room for at most twice its items.
+Lending and giving back take time in proportion to the piece, and `deal` and `extract` to the piece that's divided. `split_off` takes it in proportion to the new piece, on average, so cut many chunks from the end and not from the front. A piece keeps room for at most twice its items. A refused `recover` searches the array, so to see whether everything is back, test `out_count == 0`.
 
-A range or a stride is compared by arithmetic with each range or stride that's out, and with each position of a list that's out, so finding a clash doesn't depend on how long the strides are. The array visits a selection's positions only if it's a list, if it has fewer of them than those comparisons, or if it meets a part that's back of a loan that's still open.
+A range or a stride is compared by arithmetic with each range or stride that's out, and with each position of a list that's out, so finding a clash doesn't depend on how long the strides are. The array searches a selection's positions for a clash only if it's a list, if it has fewer of them than those comparisons, or if it meets a part that's back of a loan that's still open.
 
 ## What's proved
 proved.stet has these for an array and all of its pieces, through any series of loans, divisions, returns and writes through `items()` or `get`:
@@ -76,7 +76,7 @@ These are proved of single calls:
 
 Where the proofs stop:
 - They're checked for items of Int. Items of Text, optional items and items that can't be copied are tested.
-- They suppose that two arrays have different ids, which is a matter of chance. A test shows that each of an id's 122 random bits counts. Don't give two arrays fakes of `Random` with the same seed.
+- They suppose that two arrays have different ids, which is a matter of chance. A test shows that each of an id's 122 random bits counts. But two arrays that are made under providers of `Random` with the same seed accept each other's pieces, and then mix up their items or panic. So in a test, make them all under one fake. To keep a program from providing its own, put `nobody may use Random.implement` below `limits` in its package.stet.
 - They suppose that a user can't copy a piece or an array, make a piece, or change the fields of either. The compiler enforces that, and test/misuse.sh tests that it rejects such programs in a project that has added the package.
 
 Only tested, mostly against a plain model: `every_nth`'s defaults, the messages, that a clash is found without visiting a stride's positions, how much memory a piece keeps, and use from several tasks or threads.
