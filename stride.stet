@@ -82,77 +82,76 @@ pub fn Stride.first_shared(self, other: Stride) -> Size? {
     if @has(position) and other.has(position) { result is some(shared) and shared <= position }
   }
 
-  if @start >= other.start { first_landing(self, other) } else { first_landing(other, self) }
+  (earlier, later) = if @start >= other.start { (other, self) } else { (self, other) }
+  position = try later.first_landing(earlier.start, earlier.step, 1)
+  if earlier.index_of(position) < earlier.size { position } else { none }
 }
 
-// Returns where the stride that starts later first lands on the other.
-fn first_landing(later: Stride, earlier: Stride) -> Size? {
-  require later.start >= earlier.start
-  claim if result is some(shared) { later.has(shared) and earlier.has(shared) }
+// Returns the stride's first position that's in one of some endless runs. Those are `width` long,
+// and start at `origin` and every `period` after it.
+pub fn Stride.first_landing(self, origin: Size, period: Step, width: Int) -> Size? {
+  require width >= 1
+  claim if result is some(first) { @has(first) and is_in_run(first, origin, period, width) }
   claim every position: Int {
-    if later.has(position) and earlier.has(position) {
-      result is some(shared) and shared <= position
+    if @has(position) and is_in_run(position, origin, period, width) {
+      result is some(first) and first <= position
     }
   }
 
-  offset = later.start - earlier.start
-  found = steps_to_multiple(offset, later.step, earlier.step)
-  prove every position: Int {
-    if later.has(position) and earlier.has(position) {
-      found is some(steps) and later.start + steps * later.step <= position
-    }
-  } by {
-    count = (position - later.start) / later.step
-
-    // Remainders repeat after `earlier.step` steps, so any landing implies one before that.
-    factor_reduces(offset, later.step, count, earlier.step)
-    prove reaches(offset, later.step, earlier.step, count % earlier.step)
-  }
-
+  skipped = if @start < origin { (origin - @start).ceil_div(@step) } else { 0 }
+  if skipped >= @size { return none }
+  offset = @at(skipped) - origin
+  found = steps_to_run(offset, @step, period, width)
   steps = try found
-  if steps >= later.size { return none }
-  position = later.start + steps * later.step
-  if (position - earlier.start) / earlier.step < earlier.size { position } else { none }
+  if steps < @size - skipped { @at(skipped + steps) } else { none }
 }
 
-// Returns the fewest steps that lead from `offset` to a multiple of `modulus`, if any number does.
-fn steps_to_multiple(offset: Int, step: Int, modulus: Int) -> Int? {
-  require offset >= 0, step >= 0, modulus >= 1
+pub spec fn is_in_run(position: Int, origin: Int, period: Int, width: Int) -> Bool {
+  require period >= 1
+
+  position >= origin and (position - origin) % period < width
+}
+
+// Returns the fewest steps that lead from `offset` into a run, if any number does. A run is `width`
+// long, and one starts at each multiple of `modulus`.
+fn steps_to_run(offset: Int, step: Int, modulus: Int, width: Int) -> Int? {
+  require offset >= 0, step >= 0, modulus >= 1, width >= 1
   decreases step
   claim if result is some(steps) {
-    0 <= steps < modulus and reaches(offset, step, modulus, steps)
+    0 <= steps < modulus and reaches(offset, step, modulus, width, steps)
   }
 
   claim every count in 0..modulus {
-    if reaches(offset, step, modulus, count) { result is some(steps) and steps <= count }
+    if reaches(offset, step, modulus, width, count) { result is some(steps) and steps <= count }
   }
 
   past = offset % modulus
-  if past == 0 { return 0 }
+  if past < width { return 0 }
   if step == 0 { return none }
 
-  // The multiples ahead are gap, gap + modulus, gap + 2 * modulus and so on away. Finding the first
-  // of those that's a whole number of steps is the same problem with smaller numbers.
+  // The runs ahead start gap, gap + modulus, gap + 2 * modulus and so on away. A step lands in one
+  // if its last position is less than `width` past a whole number of steps, and finding the first
+  // such run is the same problem with smaller numbers.
   gap = modulus - past
 
   // allow(deep-input): this is Euclid's algorithm, which ends within 93 rounds on any Ints.
-  found = steps_to_multiple(gap, modulus % step, step)
+  found = steps_to_run(gap + (width - 1), modulus % step, step, width)
   prove every count in 0..modulus {
-    if reaches(offset, step, modulus, count) {
+    if reaches(offset, step, modulus, width, count) {
       found is some(laps) and gap + laps * modulus <= count * step
     }
   } by {
-    steps_give_laps(offset, step, modulus, count)
+    steps_give_laps(offset, step, modulus, width, count)
   }
 
   laps = try found
-  proof laps_give_steps(offset, step, modulus, laps)
-  Int((gap + i128(laps) * modulus) / step)
+  proof laps_give_steps(offset, step, modulus, width, laps)
+  Int((gap + i128(laps) * modulus - 1) / step + 1)
 }
 
-// Whether `count` steps lead from `offset` to a multiple of `modulus`.
-spec fn reaches(offset: Int, step: Int, modulus: Int, count: Int) -> Bool {
+// Whether `count` steps lead from `offset` into a run.
+spec fn reaches(offset: Int, step: Int, modulus: Int, width: Int, count: Int) -> Bool {
   require modulus >= 1
 
-  (offset + count * step) % modulus == 0
+  (offset + count * step) % modulus < width
 }

@@ -50,3 +50,20 @@ test "the largest steps don't overflow" {
   b = Stride(1, 1 << 56, 4_660_046_610_375_530_309)
   expect a.first_shared(b) is none
 }
+
+test "a small stride first lands in a run where a search says that it does" {
+  for start in 0..9 {
+    for step in 1..=12 {
+      stride = Stride(start, 100, step)
+      positions = List.filled_by(stride.size, index => start + index * step)
+      for origin in [0, 5, 98] {
+        for period in 1..=13 {
+          for width in 1..=period {
+            expected = positions.first_where(at => at >= origin and (at - origin) % period < width)
+            expect stride.first_landing(origin, period, width) == expected
+          }
+        }
+      }
+    }
+  }
+}

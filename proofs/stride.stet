@@ -8,30 +8,30 @@ proof fn factor_reduces(offset: Int, a: Int, b: Int, modulus: Int) {
   claim (offset + a * b) % modulus == (offset + a * (b % modulus)) % modulus
 }
 
-// Each answer to the problem of `steps_to_multiple` gives an answer to the smaller problem.
-proof fn steps_give_laps(offset: Int, step: Int, modulus: Int, count: Int) {
+// Each answer to the problem of `steps_to_run` gives an answer to the smaller problem.
+proof fn steps_give_laps(offset: Int, step: Int, modulus: Int, width: Int, count: Int) {
   require offset >= 0, step >= 1, 0 <= count < modulus
-  require offset % modulus != 0, reaches(offset, step, modulus, count)
+  require 1 <= width <= offset % modulus, reaches(offset, step, modulus, width, count)
 
   spec gap = modulus - offset % modulus
-  spec laps = count * step / modulus
-  claim 0 <= laps < step and gap + laps * modulus == count * step
-  claim reaches(gap, modulus % step, step, laps)
+  spec laps = (count * step - gap) / modulus
+  claim 0 <= laps < step and gap + laps * modulus <= count * step
+  claim reaches(gap + (width - 1), modulus % step, step, width, laps)
 }
 
 // Each answer to the smaller problem gives an answer to the original one.
-proof fn laps_give_steps(offset: Int, step: Int, modulus: Int, laps: Int) {
-  require offset >= 0, modulus >= 1, 0 <= laps < step, offset % modulus != 0
+proof fn laps_give_steps(offset: Int, step: Int, modulus: Int, width: Int, laps: Int) {
+  require offset >= 0, modulus >= 1, 0 <= laps < step, 1 <= width <= offset % modulus
 
   spec gap = modulus - offset % modulus
-  spec count = (gap + laps * modulus) / step
+  spec count = (gap + laps * modulus - 1) / step + 1
 
-  require reaches(gap, modulus % step, step, laps)
+  require reaches(gap + (width - 1), modulus % step, step, width, laps)
 
-  claim 0 <= count < modulus and gap + laps * modulus == count * step
-  claim reaches(offset, step, modulus, count)
+  claim 0 <= count < modulus and (count - 1) * step < gap + laps * modulus
+  claim reaches(offset, step, modulus, width, count)
 
-  factor_reduces(gap, laps, modulus, step)
+  factor_reduces(gap + (width - 1), laps, modulus, step)
 }
 
 // A stride's list has just the stride's positions, in rising order.
