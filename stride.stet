@@ -20,6 +20,13 @@ pub fn Stride.new(start: Size, end: Size, step: Step = 1) -> Stride {
   Stride { start, step, size: if start < end { (end - start - 1) / step + 1 } else { 0 } }
 }
 
+// Returns the first `size` positions from start onward that are `step` apart.
+pub fn Stride.of_size(start: Size, step: Step, size: Size) -> Stride {
+  proved require size == 0 or start + (size - 1) * step < 1 << 56
+
+  Stride { start, step, size }
+}
+
 pub spec fn Stride.has(self, position: Int) -> Bool {
   position >= @start and (position - @start) % @step == 0 and (position - @start) / @step < @size
 }
