@@ -30,6 +30,8 @@ pub fn Blocks.new(start: Size, end: Size, step: Step, width: Width) -> Blocks {
   Blocks { start, step, width, size: span / step * width + min(span % step, width) }
 }
 
+pub fn Blocks.empty() -> Blocks { Blocks { start: 0, step: 1, width: 1, size: 0 } }
+
 // Returns a stride's positions, as runs of one.
 pub fn Blocks.of(stride: Stride) -> Blocks {
   claim result.list() == stride.list()
@@ -58,6 +60,14 @@ pub fn Blocks.index_of(self, position: Size) -> Size? {
   if within >= @width { return none }
   index = run * @width + within
   if index < @size { index } else { none }
+}
+
+// Keeps just the first `size` positions.
+pub fn Blocks.truncate(edit self, size: Size) {
+  proved require size <= @size
+  claim @list() == (old self).list()[..size]
+
+  @size = size
 }
 
 // Returns the lowest position that both have. It visits none of their runs, and takes time in

@@ -1,7 +1,7 @@
 // The loans that an array has open, each with the positions that it was lent.
 
+import ./blocks { Blocks }
 import ./positions { Positions, has_no_repeats }
-import ./stride { Stride }
 
 must only panic explicitly
 
@@ -28,13 +28,13 @@ pub fn Ledger.new() -> Ledger {
 
 pub fn Ledger.loan_count(self) -> Size { @loans.size }
 
-// Whether `first_shared` would make at most this many comparisons. It makes one for each loan
-// that's a stride, and one for each position of a list.
+// Whether `first_shared` would make at most this many comparisons. It makes one for each position
+// of a list, and one for each other loan.
 pub fn Ledger.is_searchable_within(self, comparisons: Size) -> Bool {
   if comparisons < @loan_count() { return false }
   var left = comparisons
   for _, loan in @loans {
-    needed = if loan.positions.stride() is none { loan.positions.size() } else { 1 }
+    needed = if loan.positions.blocks() is none { loan.positions.size() } else { 1 }
     left = Size.of(left - needed) else return false
   }
 
@@ -86,22 +86,22 @@ pub fn Ledger.settle(edit self, number: LoanNumber, positions: Positions) {
   if loan.out_count == 0 { _ = @loans.swap_remove(number) }
 }
 
-// Returns the lowest position that a stride shares with any open loan.
-pub fn Ledger.first_shared(self, stride: Stride) -> Size? {
-  claim if result is some(first) { stride.has(first) }
+// Returns the lowest position that some blocks share with any open loan.
+pub fn Ledger.first_shared(self, blocks: Blocks) -> Size? {
+  claim if result is some(first) { blocks.has(first) }
   claim every position: Int {
-    if stride.has(position) and @covers(position) { result is some(first) and first <= position }
+    if blocks.has(position) and @covers(position) { result is some(first) and first <= position }
   }
 
   var lowest: Size? = none
   for _, loan in @loans {
     invariant every number: LoanNumber, position: Int {
-      if stride.has(position) and @awaits(number, position) and not _rest.has(number) {
+      if blocks.has(position) and @awaits(number, position) and not _rest.has(number) {
         lowest is some(first) and first <= position
       }
     }
 
-    shared = loan.positions.first_shared(stride) else continue
+    shared = loan.positions.first_shared(blocks) else continue
     lowest = min(shared, lowest else shared)
   }
 

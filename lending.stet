@@ -1,5 +1,5 @@
-// An array that moves ranges, strides and lists of positions out as owned pieces. It refuses loans
-// that overlap, and puts each piece back where it belongs.
+// An array that moves ranges, strides, blocks and lists of positions out as owned pieces. It
+// refuses loans that overlap, and puts each piece back where it belongs.
 
 pub module
 
@@ -15,6 +15,7 @@ must only panic explicitly
 pub type Piece<T: Owned> = pieces.Piece<T>
 pub type Selection = selections.Selection
 pub type Strided = selections.Strided
+pub type Blocked = selections.Blocked
 pub type Refusal = selections.Refusal
 
 // An array can't be copied, since the copy would accept the original's pieces.
@@ -155,12 +156,14 @@ fn LendingArray.free_prefix(self, positions: Positions) -> Size {
     every index in 0..result { not @is_out(positions.list()[index]) }
   }
 
-  stride = positions.stride() else return 0
+  blocks = positions.blocks() else return 0
 
-  // Comparing a short stride with many loans, or long lists, is slower than looking at its slots.
-  if not @ledger.is_searchable_within(stride.size) { return 0 }
+  // Comparing a few positions with many loans, or long lists, is slower than looking at their
+  // slots.
+  if not @ledger.is_searchable_within(blocks.size) { return 0 }
 
-  if @ledger.first_shared(stride) is some(shared) { stride.index_of(shared) } else { stride.size }
+  shared = @ledger.first_shared(blocks) else return blocks.size
+  blocks.index_of(shared) else never
 }
 
 // Puts each of a piece's items at its position.

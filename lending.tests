@@ -34,6 +34,13 @@ test "selections that interleave are all lent, and come back in any order" {
   expect array.recover() == tens(12).recover()
 }
 
+test "blocks that interleave are lent, and a clash with them names the lowest position" {
+  var array = LendingArray(List.filled_by(12, position => position))
+  expect array.lend(Selection.blocks(2, 5, start: 1)).items() == [1, 2, 6, 7, 11]
+  expect array.lend(Selection.blocks(3, 5, start: 3)).items() == [3, 4, 5, 8, 9, 10]
+  expect array.lend(Selection.every_nth(3)) fails :already_out(3)
+}
+
 test "a clash is refused with a position that's shared, and takes nothing" {
   var array = tens(30)
   piece = array.lend(Selection.every_nth(4, start: 1))
@@ -152,30 +159,34 @@ test "a list that's out elsewhere doesn't stop arithmetic from finding a clash" 
 type Place = Int where 0 <= it < 200
 type Gap = Int where 1 <= it <= 7
 type Places = List<Place> where it.size <= 4
-type Request = stride(Gap, Place, Place) | list(Places)
+type Request = stride(Gap, Place, Place) | blocks(Gap, Gap, Place, Place) | list(Places)
 type Requests = List<Request> where it.size <= 5
 
-// The claims would allow `free_prefix` to return 0 every time. The stride here is long enough for
-// arithmetic to be the quicker way.
+// The claims would allow `free_prefix` to return 0 every time. The selections here are long enough
+// for arithmetic to be the quicker way.
 test "whatever loans are out whole, no slot before a long stride's first clash is visited" (
   loans: Requests,
   step: Gap,
+  width: Gap,
   start: Place,
 ) {
   var array = tens(400)
   for loan in loans {
     selection = match loan {
       :stride(gap, a, b) => Selection.every_nth(gap, min(a, b), max(a, b))
+      :blocks(run, gap, a, b) => Selection.blocks(run, run + gap - 1, min(a, b), max(a, b))
       :list(places) => Selection.positions(places.map(place => Int(place)))
     }
 
     if array.refusal(selection) is none { _ = array.lend(selection) }
   }
 
-  wanted = selections.resolve(Selection.every_nth(step, start), 400)
-  var free = 0
-  while free < wanted.size() and not array.is_out(wanted.at(free)) { free += 1 }
-  expect array.free_prefix(wanted) == free
+  for long in [Selection.every_nth(step, start), Selection.blocks(width, width + step, start)] {
+    wanted = selections.resolve(long, 400)
+    var free = 0
+    while free < wanted.size() and not array.is_out(wanted.at(free)) { free += 1 }
+    expect array.free_prefix(wanted) == free
+  }
 }
 
 test "a stride may pass between the positions of a list" {

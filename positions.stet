@@ -1,20 +1,27 @@
 // The positions that a piece's items came from.
 
-import ./stride { Stride, lists_its_positions }
+import ./blocks { Blocks }
+import ./stride { Stride }
 
 must only panic explicitly
 
-// Positions in some order, with none twice. A stride takes the same room however long it is.
+// Positions in some order, with none twice. Only a list takes room for each of them.
 pub type Positions { form: Form }
   claim has_no_repeats(@form.list())
   claim every position in @form.list() { 0 <= position <= 1 << 56 }
 
-type Form = strided(Stride) | listed(List<Size>)
+type Form = strided(Stride) | blocked(Blocks) | listed(List<Size>)
 
 pub fn Positions.strided(stride: Stride) -> Positions {
   claim result.list() == stride.list() and result.stride() == stride
 
   Positions { form: :strided(stride) }
+}
+
+pub fn Positions.blocked(blocks: Blocks) -> Positions {
+  claim result.list() == blocks.list()
+
+  Positions { form: :blocked(blocks) }
 }
 
 pub fn Positions.listed(take list: List<Size>) -> Positions {
@@ -30,6 +37,7 @@ pub fn Positions.size(self) -> Size {
 
   match @form {
     :strided(stride) => stride.size
+    :blocked(blocks) => blocks.size
     :listed(list) => list.size
   }
 }
@@ -40,6 +48,7 @@ pub fn Positions.at(self, index: Int) -> Size {
 
   match @form {
     :strided(stride) => stride.at(index)
+    :blocked(blocks) => blocks.at(index)
     :listed(list) => list[index]
   }
 }
@@ -68,6 +77,12 @@ pub fn Positions.split_off(edit self, index: Size) -> Positions {
       stride = stride.pick(Stride(0, index))
       Positions.strided(tail)
     }
+    :blocked(blocks) => {
+      // The tail may begin partway through a run, so it's listed.
+      tail = List.filled_by(blocks.size - index, i => blocks.at(index + i))
+      blocks.truncate(index)
+      Positions.listed(tail)
+    }
     :listed(list) => Positions.listed(list.split_off(index))
   }
 }
@@ -79,27 +94,36 @@ pub fn Positions.shrink_to_fit(edit self) {
   if edit @form is :listed(list) { list.shrink_to_fit() }
 }
 
-// Returns the lowest of these positions that a stride has, without visiting the stride's own.
-pub fn Positions.first_shared(self, other: Stride) -> Size? {
+// Returns the lowest of these positions that some blocks have, without visiting the blocks' own.
+pub fn Positions.first_shared(self, other: Blocks) -> Size? {
   claim if result is some(first) { @list().has(first) and other.has(first) }
   claim every position in @list() {
     if other.has(position) { result is some(first) and first <= position }
   }
 
   match @form {
-    :strided(stride) => {
-      proof lists_its_positions(stride)
-      stride.first_shared(other)
-    }
-    :listed(list) => list.filter(position => other.lands_on(position)).min()
+    :strided(stride) => Blocks.of(stride).first_shared(other)
+    :blocked(blocks) => blocks.first_shared(other)
+    :listed(list) => list.filter(position => other.index_of(position) is not none).min()
   }
 }
 
-// Returns the positions as a stride, unless they're kept as a list.
+// Returns the positions as a stride, if they're kept as one.
 pub fn Positions.stride(self) -> Stride? {
   claim if result is some(stride) { @list() == stride.list() }
 
   if @form is :strided(stride) { stride } else { none }
+}
+
+// Returns the positions as blocks, unless they're kept as a list.
+pub fn Positions.blocks(self) -> Blocks? {
+  claim if result is some(blocks) { @list() == blocks.list() }
+
+  match @form {
+    :strided(stride) => Blocks.of(stride)
+    :blocked(blocks) => blocks
+    :listed(_) => none
+  }
 }
 
 pub spec fn Positions.list(self) -> [Int] { @form.list() }
@@ -107,6 +131,7 @@ pub spec fn Positions.list(self) -> [Int] { @form.list() }
 spec fn Form.list(self) -> [Int] {
   match self {
     :strided(stride) => stride.list()
+    :blocked(blocks) => blocks.list()
     :listed(list) => list
   }
 }

@@ -1,15 +1,17 @@
 // What a caller asks for, and why it may be refused.
 
+import ./blocks { Blocks }
 import ./positions { Positions, has_no_repeats }
 import ./stride { Step, Stride, lists_its_positions }
 
 must only panic explicitly
 
 // Some positions of an array. Nothing is checked until the selection is used.
-pub type Selection = strided(Strided) | listed(List<Int>)
+pub type Selection = strided(Strided) | blocked(Blocked) | listed(List<Int>)
 
 // If there's no end, the selection runs to the end of whatever it's used on.
 pub data Strided { start: Int, end: Int?, step: Int }
+pub data Blocked { start: Int, end: Int?, step: Int, width: Int }
 
 // Selects the positions from start up to end, which is left out.
 pub fn Selection.range(start: Int, end: Int) -> Selection {
@@ -32,6 +34,19 @@ pub fn Selection.every_nth(step: Int, start: Int = 0, end: Int? = none) -> Selec
   :strided(Strided { start, end, step })
 }
 
+// Selects `width` neighbors from start, and again every step, up to end, which is left out. The
+// end, or else the array's end, cuts the last run short.
+pub fn Selection.blocks(width: Int, step: Int, start: Int = 0, end: Int? = none) -> Selection {
+  claim every position: Int, size: Size {
+    result.has(position, size)
+      == (step >= 1 and start <= position < (end else size) and (position - start) % step < width)
+  }
+
+  claim result.is_well_formed() == (1 <= width <= step and start <= (end else start))
+
+  :blocked(Blocked { start, end, step, width })
+}
+
 // Selects these positions, in this order.
 pub fn Selection.positions(take positions: List<Int>) -> Selection {
   claim every size: Size { result.is_listed_by(old positions, size) }
@@ -47,6 +62,7 @@ pub type Refusal =
   | repeated(Int)
   | bad_step(Int)
   | ends_before_start
+  | bad_width(Int)
 
 Refusal is Shown {
   fn text(self) -> Text {
@@ -56,6 +72,7 @@ Refusal is Shown {
       :repeated(position) => "position {position} is listed more than once"
       :bad_step(step) => "a step has to be at least 1, and this one is {step}"
       :ends_before_start => "the selection ends before it starts"
+      :bad_width(width) => "a width has to be from 1 to the step, and this one is {width}"
     }
   }
 }
@@ -76,6 +93,7 @@ internal fn resolve(selection: Selection, size: Size) -> Positions fails Refusal
       proof lists_its_positions(stride)
       Positions.strided(stride)
     }
+    :blocked(blocked) => Positions.blocked(resolve_blocked(blocked, size))
     :listed(list) => resolve_listed(list, size)
   }
 }
@@ -106,6 +124,31 @@ fn resolve_strided(strided: Strided, size: Size) -> Stride fails Refusal {
   inside
 }
 
+fn resolve_blocked(blocked: Blocked, size: Size) -> Blocks fails Refusal {
+  spec selection = Selection.blocked(blocked)
+  claim succeeds == selection.fits(size)
+  claim if succeeds {
+    every position: Int { result.has(position) == selection.has(position, size) }
+  }
+
+  claim if fails reason { selection.has_flaw(reason, size) }
+
+  Blocked { start, width, .. } = blocked
+  step = Step.of(blocked.step) else fail :bad_step(blocked.step)
+  if not 1 <= width <= step { fail :bad_width(width) }
+  if blocked.end is some(given) and given < start { fail :ends_before_start }
+  end = blocked.end else size
+  if end <= start { return Blocks.empty() }
+  if not 0 <= start < size { fail :out_of_bounds(start) }
+  if end <= size { return Blocks(start, end, step, width) }
+
+  // An end that's past the array does no harm if all that lies between is in one gap between runs.
+  within = (size - start) % step
+  next = i128(size) + if within < width { 0 } else { step - within }
+  if next < end { fail :out_of_bounds(Int(next)) }
+  Blocks(start, size, step, width)
+}
+
 fn resolve_listed(list: [Int], size: Size) -> Positions fails Refusal {
   claim succeeds == (has_no_repeats(list) and every position in list { 0 <= position < size })
   claim if succeeds { result.list() == list }
@@ -132,6 +175,8 @@ pub spec fn Selection.has(self, position: Int, size: Int) -> Bool {
   match self {
     :strided(Strided { start, end, step }) =>
       step >= 1 and start <= position < (end else size) and (position - start) % step == 0
+    :blocked(Blocked { start, end, step, width }) =>
+      step >= 1 and start <= position < (end else size) and (position - start) % step < width
     :listed(list) => list.has(position)
   }
 }
@@ -139,7 +184,7 @@ pub spec fn Selection.has(self, position: Int, size: Int) -> Bool {
 // Whether the selection has the position `earlier`, and comes to it before `later`.
 pub spec fn Selection.has_before(self, earlier: Int, later: Int, size: Int) -> Bool {
   match self {
-    :strided(_) => @has(earlier, size) and earlier < later
+    :strided(_) | :blocked(_) => @has(earlier, size) and earlier < later
     :listed(list) => any index, position in list {
       position == earlier and not list[..=index].has(later)
     }
@@ -149,6 +194,8 @@ pub spec fn Selection.has_before(self, earlier: Int, later: Int, size: Int) -> B
 pub spec fn Selection.is_well_formed(self) -> Bool {
   match self {
     :strided(Strided { start, end, step }) => step >= 1 and start <= (end else start)
+    :blocked(Blocked { start, end, step, width }) =>
+      1 <= width <= step and start <= (end else start)
     :listed(list) => has_no_repeats(list)
   }
 }
@@ -163,15 +210,15 @@ pub spec fn Selection.fits(self, size: Int) -> Bool {
 // Whether these are the selection's positions, in its order.
 pub spec fn Selection.is_listed_by(self, positions: [Int], size: Int) -> Bool {
   is_in_order = match self {
-    :strided(_) => every i in 1..positions.size { positions[i - 1] < positions[i] }
+    :strided(_) | :blocked(_) => every i in 1..positions.size { positions[i - 1] < positions[i] }
     :listed(list) => positions == list
   }
 
   is_in_order and every position: Int { positions.has(position) == @has(position, size) }
 }
 
-// Whether a reason says something true of the selection itself. If it names a position, that has to
-// be the first one at fault.
+// Whether a reason says something true of the selection itself, and no fault that's checked earlier
+// applies. If it names a position, that has to be the first one at fault.
 pub spec fn Selection.has_flaw(self, reason: Refusal, size: Int) -> Bool {
   match reason {
     :already_out(_) => false
@@ -181,18 +228,31 @@ pub spec fn Selection.has_flaw(self, reason: Refusal, size: Int) -> Bool {
       and list.count_of(position) > 1
       and 0 <= position < size
       and @is_first_at_fault(position, size)
-    :bad_step(step) => self is :strided(strided) and strided.step == step and step < 1
-    :ends_before_start =>
-      self is :strided(strided) and strided.end is some(end) and end < strided.start
+    :bad_step(given) => given < 1 and match self {
+      :strided(Strided { step, .. }) | :blocked(Blocked { step, .. }) => step == given
+      :listed(_) => false
+    }
+    :bad_width(given) => self is :blocked(Blocked { step, width, .. })
+      and step >= 1
+      and width == given
+      and not 1 <= width <= step
+    :ends_before_start => match self {
+      :strided(Strided { start, end, step }) => step >= 1 and (end else start) < start
+      :blocked(Blocked { start, end, step, width }) =>
+        1 <= width <= step and (end else start) < start
+      :listed(_) => false
+    }
   }
 }
 
 // Whether the selection is sound until it comes to this position, and is at fault there.
 spec fn Selection.is_first_at_fault(self, position: Int, size: Int) -> Bool {
   match self {
-    :strided(_) => not 0 <= position < size and every earlier: Int {
-      if @has_before(earlier, position, size) { 0 <= earlier < size }
-    }
+    :strided(_) | :blocked(_) => @is_well_formed()
+      and not 0 <= position < size
+      and every earlier: Int {
+        if @has_before(earlier, position, size) { 0 <= earlier < size }
+      }
     :listed(list) => any index, listed in list {
       listed == position
         and (list[..index].has(position) or not 0 <= position < size)

@@ -12,6 +12,26 @@ test "every nth item runs to the end of the array, unless it's given an end" {
   expect among_ten(Selection.every_nth(3, start: 2, end: 8)) == [2, 5]
 }
 
+test "blocks are cut short by their end, or else by the array's" {
+  expect among_ten(Selection.blocks(3, 4)) == [0, 1, 2, 4, 5, 6, 8, 9]
+  expect among_ten(Selection.blocks(3, 4, start: 1, end: 7)) == [1, 2, 3, 5, 6]
+  expect among_ten(Selection.blocks(2, 4, end: 12)) == [0, 1, 4, 5, 8, 9]
+  expect among_ten(Selection.blocks(2, 4, start: 12)) == []
+  expect among_ten(Selection.blocks(2, 4, start: -3, end: -3)) == []
+}
+
+test "blocks are checked for their step, then their width, and then as every nth is" {
+  expect among_ten(Selection.blocks(2, 0)) fails :bad_step(0)
+  expect among_ten(Selection.blocks(0, 3)) fails :bad_width(0)
+  expect among_ten(Selection.blocks(4, 3)) fails :bad_width(4)
+  expect among_ten(Selection.blocks(4, 3, start: 5, end: 4)) fails :bad_width(4)
+  expect among_ten(Selection.blocks(4, 3, start: 5, end: 5)) fails :bad_width(4)
+  expect among_ten(Selection.blocks(3, 3, start: -5, end: -6)) fails :ends_before_start
+  expect among_ten(Selection.blocks(2, 4, start: -1)) fails :out_of_bounds(-1)
+  expect among_ten(Selection.blocks(3, 4, end: 12)) fails :out_of_bounds(10)
+  expect among_ten(Selection.blocks(2, 4, end: 13)) fails :out_of_bounds(12)
+}
+
 test "a list keeps its order" {
   expect among_ten(Selection.positions([9, 0, 4])) == [9, 0, 4]
 }
@@ -47,6 +67,10 @@ test "extreme numbers don't overflow" {
   expect among_ten(Selection.every_nth(most, start: 3, end: most)) == [3]
   expect among_ten(Selection.every_nth(most - 1, end: most)) fails :out_of_bounds(most - 1)
   expect among_ten(Selection.range(least, most)) fails :out_of_bounds(least)
+  expect among_ten(Selection.blocks(most, most, start: 8)) == [8, 9]
+  expect among_ten(Selection.blocks(2, most, start: 3, end: most)) == [3, 4]
+  expect among_ten(Selection.blocks(2, most - 1, end: most)) fails :out_of_bounds(most - 1)
+  expect among_ten(Selection.blocks(most, most, least, most)) fails :out_of_bounds(least)
 }
 
 test "each refusal explains itself" {
@@ -55,4 +79,5 @@ test "each refusal explains itself" {
   expect "{Refusal.repeated(3)}" == "position 3 is listed more than once"
   expect "{Refusal.bad_step(0)}" == "a step has to be at least 1, and this one is 0"
   expect "{Refusal.ends_before_start}" == "the selection ends before it starts"
+  expect "{Refusal.bad_width(4)}" == "a width has to be from 1 to the step, and this one is 4"
 }

@@ -63,14 +63,6 @@ pub fn Stride.index_of(self, position: Size) -> Size {
   (position - @start) / @step
 }
 
-pub fn Stride.lands_on(self, position: Size) -> Bool {
-  claim result == @has(position)
-
-  if position < @start { return false }
-  index = @index_of(position)
-  index < @size and @at(index) == position
-}
-
 // The positions in order.
 pub spec fn Stride.list(self) -> [Int] {
   opaque

@@ -21,6 +21,14 @@ test "a piece is split at an index of its own" {
   expect positions_of(head) == [1] and positions_of(tail) == [4, 7, 10]
 }
 
+test "blocks can be split anywhere, even inside a run" {
+  var array = tens(12)
+  var head = array.lend(Selection.blocks(3, 5))
+  (all, index) = ([0, 1, 2, 5, 6, 7, 10, 11], each(0..=8))
+  tail = head.split_off(index)
+  expect positions_of(head) == all[..index] and positions_of(tail) == all[index..]
+}
+
 test "a piece can be split at either end" {
   var array = tens(3)
   var piece = array.lend(Selection.every_nth(2))

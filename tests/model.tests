@@ -8,7 +8,13 @@ const size = 24
 type Place = Int where -1 <= it <= size + 1
 type Gap = Int where 1 <= it <= 7
 type Few = List<Place> where it.size <= 4
-type Request = range(Place, u8) | to_end(Gap, Place) | stride(Gap, Place, u8) | list(Few)
+
+type Request =
+  | range(Place, u8)
+  | to_end(Gap, Place)
+  | stride(Gap, Place, u8)
+  | blocks(Gap, Gap, Place, u8?)
+  | list(Few)
 
 // If a step starts with a u8, that picks one of the pieces that are out.
 type Step =
@@ -33,6 +39,12 @@ fn spell_out(request: Request, limit: Int) -> (Selection, List<Int>) {
     :stride(step, start, length) => {
       end = start + length % size
       (Selection.every_nth(step, start, end), count_up(start, end, step))
+    }
+    :blocks(a, b, start, length) => {
+      (width, step, end) = (min(a, b), max(a, b), length.map(given => start + given % size))
+      last = end else limit
+      runs = count_up(start, last, step).map(run => count_up(run, min(run + width, last), 1))
+      (Selection.blocks(width, step, start, end), runs.flatten())
     }
     :list(places) => {
       positions = places.map(place => Int(place))
