@@ -30,6 +30,26 @@ pub fn Blocks.new(start: Size, end: Size, step: Step, width: Width) -> Blocks {
   Blocks { start, step, width, size: span / step * width + min(span % step, width) }
 }
 
+// Returns the positions of a rectangle, in rows that are `row_length` long.
+pub fn Blocks.rectangle(
+  row_length: Step,
+  top: Size,
+  left: Size,
+  height: Size,
+  width: Width,
+) -> Blocks {
+  proved require height >= 1 and left + width <= row_length
+  proved require (top + height - 1) * row_length + left + width <= 1 << 56
+  claim every position: Int {
+    result.has(position)
+      == (position >= 0
+        and top <= position / row_length < top + height
+        and left <= position % row_length < left + width)
+  }
+
+  Blocks { start: top * row_length + left, step: row_length, width, size: height * width }
+}
+
 pub fn Blocks.empty() -> Blocks { Blocks { start: 0, step: 1, width: 1, size: 0 } }
 
 // Returns a stride's positions, as runs of one.

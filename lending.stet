@@ -1,4 +1,4 @@
-// An array that moves ranges, strides, blocks and lists of positions out as owned pieces. It
+// An array that moves ranges, strides, blocks, tiles and lists of positions out as owned pieces. It
 // refuses loans that overlap, and puts each piece back where it belongs.
 
 pub module
@@ -16,6 +16,7 @@ pub type Piece<T: Owned> = pieces.Piece<T>
 pub type Selection = selections.Selection
 pub type Strided = selections.Strided
 pub type Blocked = selections.Blocked
+pub type Tiled = selections.Tiled
 pub type Refusal = selections.Refusal
 
 // An array can't be copied, since the copy would accept the original's pieces.

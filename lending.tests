@@ -3,6 +3,11 @@ fn tens(size: Size) -> LendingArray<Int> {
   LendingArray(List.filled_by(size, position => position * 10))
 }
 
+// Each item is its position.
+fn numbered(size: Size) -> LendingArray<Int> {
+  LendingArray(List.filled_by(size, position => position))
+}
+
 test "a piece's changes come back at the positions that it was lent from" {
   var array = tens(6)
   var piece = array.lend(Selection.positions([4, 1]))
@@ -35,10 +40,38 @@ test "selections that interleave are all lent, and come back in any order" {
 }
 
 test "blocks that interleave are lent, and a clash with them names the lowest position" {
-  var array = LendingArray(List.filled_by(12, position => position))
+  var array = numbered(12)
   expect array.lend(Selection.blocks(2, 5, start: 1)).items() == [1, 2, 6, 7, 11]
   expect array.lend(Selection.blocks(3, 5, start: 3)).items() == [3, 4, 5, 8, 9, 10]
   expect array.lend(Selection.every_nth(3)) fails :already_out(3)
+}
+
+test "tiles side by side are lent, and one that overlaps is refused" {
+  var array = numbered(20)
+  expect array.lend(Selection.tile(5, (1, 3), (1, 4))).items() == [6, 7, 8, 11, 12, 13]
+  expect array.lend(Selection.tile(5, (0, 4), (4, 5))).items() == [4, 9, 14, 19]
+  expect array.lend(Selection.tile(5, (2, 4), (0, 2))) fails :already_out(11)
+}
+
+test "a tile never spills into another row, or past the array" {
+  var array = numbered(18)
+  far = 1 << 62
+  expect array.lend(Selection.tile(5, (0, 2), (3, 7))) fails :column_out_of_bounds(5)
+  expect array.lend(Selection.tile(5, (2, 5), (2, 4))) fails :row_out_of_bounds(3)
+  expect array.lend(Selection.tile(5, (far, far + 1), (0, 1))) fails :row_out_of_bounds(far)
+  expect array.lend(Selection.tile(5, (9, 9), (7, 8))).size() == 0
+  expect array.lend(Selection.tile(5, (2, 4), (1, 3))).items() == [11, 12, 16, 17]
+}
+
+test "the part of a tile that's back can be lent again" {
+  var array = numbered(20)
+  var head = array.lend(Selection.tile(5, (1, 3), (1, 4)))
+  tail = head.split_off(4)
+  expect tail.items() == [12, 13]
+  array.give_back(tail)
+  expect array.lend(Selection.tile(5, (2, 4), (2, 4))).items() == [12, 13, 17, 18]
+  expect array.lend(Selection.blocks(2, 5, start: 10)) fails :already_out(11)
+  expect array.recover() fails StillOut { position: 6, .. }
 }
 
 test "a clash is refused with a position that's shared, and takes nothing" {

@@ -32,6 +32,24 @@ test "blocks are checked for their step, then their width, and then as every nth
   expect among_ten(Selection.blocks(2, 4, end: 13)) fails :out_of_bounds(12)
 }
 
+test "a tile may use as much of a short last row as there is" {
+  expect among_ten(Selection.tile(4, rows: (1, 3), columns: (0, 2))) == [4, 5, 8, 9]
+  expect among_ten(Selection.tile(4, (1, 3), (0, 3))) fails :row_out_of_bounds(2)
+  expect among_ten(Selection.tile(40, (0, 1), (8, 10))) == [8, 9]
+}
+
+test "a tile is checked for its row length, its ends, being empty, its columns and its rows" {
+  expect among_ten(Selection.tile(0, (1, 0), (0, 0))) fails :bad_row_length(0)
+  expect among_ten(Selection.tile(4, (1, 0), (2, 2))) fails :ends_before_start
+  expect among_ten(Selection.tile(4, (1, 1), (9, 8))) fails :ends_before_start
+  expect among_ten(Selection.tile(4, (-7, -7), (-1, 9))) == []
+  expect among_ten(Selection.tile(4, (-7, 70), (9, 9))) == []
+  expect among_ten(Selection.tile(4, (-7, 70), (-2, 9))) fails :column_out_of_bounds(-2)
+  expect among_ten(Selection.tile(4, (-7, 70), (6, 9))) fails :column_out_of_bounds(6)
+  expect among_ten(Selection.tile(4, (-7, 70), (0, 4))) fails :row_out_of_bounds(-7)
+  expect among_ten(Selection.tile(4, (7, 70), (0, 4))) fails :row_out_of_bounds(7)
+}
+
 test "a list keeps its order" {
   expect among_ten(Selection.positions([9, 0, 4])) == [9, 0, 4]
 }
@@ -71,6 +89,10 @@ test "extreme numbers don't overflow" {
   expect among_ten(Selection.blocks(2, most, start: 3, end: most)) == [3, 4]
   expect among_ten(Selection.blocks(2, most - 1, end: most)) fails :out_of_bounds(most - 1)
   expect among_ten(Selection.blocks(most, most, least, most)) fails :out_of_bounds(least)
+  expect among_ten(Selection.tile(most, (0, 1), (8, 10))) == [8, 9]
+  expect among_ten(Selection.tile(most, (0, most), (0, 1))) fails :row_out_of_bounds(1)
+  expect among_ten(Selection.tile(most, (least, most), (0, most))) fails :row_out_of_bounds(least)
+  expect among_ten(Selection.tile(1, (0, 1), (least, most))) fails :column_out_of_bounds(least)
 }
 
 test "each refusal explains itself" {
@@ -80,4 +102,7 @@ test "each refusal explains itself" {
   expect "{Refusal.bad_step(0)}" == "a step has to be at least 1, and this one is 0"
   expect "{Refusal.ends_before_start}" == "the selection ends before it starts"
   expect "{Refusal.bad_width(4)}" == "a width has to be from 1 to the step, and this one is 4"
+  expect "{Refusal.bad_row_length(0)}" == "a row length has to be at least 1, and this one is 0"
+  expect "{Refusal.column_out_of_bounds(5)}" == "column 5 is out of bounds"
+  expect "{Refusal.row_out_of_bounds(3)}" == "row 3 has a position that's out of bounds"
 }

@@ -7,6 +7,8 @@ const size = 24
 // The numbers are small so that selections often meet, and some are out of bounds.
 type Place = Int where -1 <= it <= size + 1
 type Gap = Int where 1 <= it <= 7
+type Line = Int where -1 <= it <= 6
+type Extent = Int where 0 <= it <= 4
 type Few = List<Place> where it.size <= 4
 
 type Request =
@@ -14,6 +16,7 @@ type Request =
   | to_end(Gap, Place)
   | stride(Gap, Place, u8)
   | blocks(Gap, Gap, Place, u8?)
+  | tile(Gap, Line, Extent, Line, Extent)
   | list(Few)
 
 // If a step starts with a u8, that picks one of the pieces that are out.
@@ -46,6 +49,12 @@ fn spell_out(request: Request, limit: Int) -> (Selection, List<Int>) {
       runs = count_up(start, last, step).map(run => count_up(run, min(run + width, last), 1))
       (Selection.blocks(width, step, start, end), runs.flatten())
     }
+    :tile(row_length, top, height, left, width) => {
+      columns = count_up(left, left + width, 1)
+      rows = count_up(top, top + height, 1)
+      selection = Selection.tile(row_length, (top, top + height), (left, left + width))
+      (selection, rows.flat_map(row => columns.map(column => row * row_length + column)))
+    }
     :list(places) => {
       positions = places.map(place => Int(place))
       (Selection.positions(positions), positions)
@@ -63,7 +72,16 @@ fn count_up(start: Int, end: Int, step: Int) -> List<Int> {
   numbers
 }
 
-fn flaw_of(wanted: [Int], limit: Int) -> Refusal? {
+fn flaw_of(request: Request, wanted: [Int], limit: Int) -> Refusal? {
+  if request is :tile(row_length, top, _, left, width) and not wanted.is_empty() {
+    for column in left..left + width {
+      if column < 0 or column >= row_length { return :column_out_of_bounds(column) }
+    }
+
+    index = try wanted.find_where(position => position < 0 or position >= limit)
+    return :row_out_of_bounds(top + index / width)
+  }
+
   for index, position in wanted {
     if position < 0 or position >= limit { return :out_of_bounds(position) }
     if wanted[..index].has(position) { return :repeated(position) }
@@ -104,7 +122,7 @@ fn Trial.lend(edit self, request: Request) {
   (selection, wanted) = spell_out(request, size)
   out = @held.flatten()
   clash = wanted.first_where(position => out.has(position))
-  refusal = flaw_of(wanted, size) else clash.map(position => Refusal.already_out(position))
+  refusal = flaw_of(request, wanted, size) else clash.map(position => Refusal.already_out(position))
   expect @array.refusal(selection) == refusal
 
   piece = @array.lend(selection) catch reason {
@@ -132,7 +150,7 @@ fn Trial.deal(edit self, which: Int, count: Gap) {
 
 fn Trial.extract(edit self, which: Int, request: Request) {
   (selection, indexes) = spell_out(request, @held[which].size)
-  flaw = flaw_of(indexes, @held[which].size)
+  flaw = flaw_of(request, indexes, @held[which].size)
   part = @pieces[which].extract(selection) catch reason {
     expect reason == flaw
     return
@@ -229,6 +247,20 @@ test "every pair of strides is lent or refused as the model says" {
       for first_start in 0..7 {
         for second_start in 0..7 {
           run([:lend(:to_end(first_step, first_start)), :lend(:to_end(second_step, second_start))])
+        }
+      }
+    }
+  }
+}
+
+test "every small tile is lent or refused as the model says, while blocks and a tile are out" {
+  row_length = each(1..=7)
+  for top in -1..=6 {
+    for left in -1..=6 {
+      for height in 0..=4 {
+        for width in 0..=4 {
+          busy: List<Step> = [:lend(:blocks(2, 7, 12, none)), :lend(:tile(5, 1, 2, 0, 2))]
+          run(busy + [:lend(:tile(row_length, top, height, left, width))])
         }
       }
     }
