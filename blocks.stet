@@ -82,6 +82,16 @@ pub fn Blocks.index_of(self, position: Size) -> Size? {
   if index < @size { index } else { none }
 }
 
+// Returns the positions that are this much further on.
+pub fn Blocks.shifted(self, distance: Size) -> Blocks {
+  proved require @start + distance <= 1 << 56
+  proved require every position in @list() { position + distance < 1 << 56 }
+  claim result.size == @size
+  claim every index, position in @list() { result.list()[index] == position + distance }
+
+  Blocks { ..self, start: @start + distance }
+}
+
 // Keeps just the first `size` positions.
 pub fn Blocks.truncate(edit self, size: Size) {
   proved require size <= @size

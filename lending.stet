@@ -4,6 +4,7 @@
 pub module
 
 import uuid { Uuid }
+import ./grid
 import ./ledger { Ledger }
 import ./piece as pieces
 import ./positions { Positions }
@@ -13,11 +14,13 @@ import ./slots { has_moved, into_slots, move_in, move_out }
 must only panic explicitly
 
 pub type Piece<T: Owned> = pieces.Piece<T>
+pub type Tile<T: Owned> = pieces.Tile<T>
 pub type Selection = selections.Selection
 pub type Strided = selections.Strided
 pub type Blocked = selections.Blocked
 pub type Tiled = selections.Tiled
 pub type Refusal = selections.Refusal
+pub type CutRefusal = grid.CutRefusal
 
 // An array can't be copied, since the copy would accept the original's pieces.
 pub unique type LendingArray<T: Owned> {

@@ -1,6 +1,7 @@
 // The items that a worker owns, with a record of where they belong.
 
 import uuid { Uuid }
+import ./grid { Area, CutRefusal, Grid }
 import ./ledger { LoanNumber }
 import ./positions { Positions }
 import ./selection as selections { Refusal, Selection }
@@ -22,6 +23,16 @@ pub unique type Piece<T: Owned> {
 }
   claim @contents.size == @positions.list().size
   claim @room <= 2 * @contents.size
+
+// A piece that was cut from another, with the first row and column that it had there. Its items go
+// row by row.
+pub unique data Tile<T: Owned> {
+  piece: Piece<T>,
+  row: Size,
+  column: Size,
+  height: Size,
+  width: Size,
+}
 
 internal fn Piece.new(
   lender: Uuid,
@@ -138,6 +149,60 @@ pub fn Piece.extract(edit self, selection: Selection) -> Piece<T> fails Refusal 
   extracted
 }
 
+// Lays the items out in rows of `row_length`, and moves them all into tiles, which leaves this
+// piece empty. The tiles come left to right, then top to bottom, and are smaller at the right and
+// bottom edges where they have to be.
+pub fn Piece.cut(edit self, row_length: Int, height: Int, width: Int) -> List<Tile<T>>
+    fails CutRefusal {
+  spec layout = Grid { size: (old self).size(), row_length, height, width }
+  claim succeeds == layout.is_sound()
+  claim if fails reason { identical(self, old self) and layout.has_flaw(reason) }
+  claim if succeeds { @size() == 0 and @is_part_of(old self) }
+  claim if succeeds { result.size == layout.tiles_down() * layout.tiles_across() }
+  claim if succeeds {
+    every number, tile in result { tile.is_cut_from(old self, layout, number) }
+  }
+
+  // Each item has one tile, and it's the one that covers the item's row and column.
+  claim if succeeds {
+    every index in 0..layout.size { 0 <= layout.tile_of(index) < result.size }
+  }
+
+  claim if succeeds {
+    every tile in result {
+      every index, place in (old self).places() {
+        tile.piece.places().has(place) == tile.area().covers(index, row_length)
+      }
+    }
+  }
+
+  claim if succeeds {
+    every tile in result { tile.piece.indexes_in(old self).is_sorted() }
+  }
+
+  grid = Grid { size: @size(), row_length, height, width }
+  if grid.refusal() is some(reason) { fail reason }
+
+  empty = Piece<T>.new(@lender, @loan, Positions.listed([]), [])
+  Piece { lender, loan, positions, contents, .. } = replace(edit self, empty)
+  var slots = into_slots(contents), tiles = List<Tile<T>>()
+  tiles.reserve_exact(grid.tile_count())
+  for number in 0..grid.tile_count() {
+    (area, blocks) = grid.tile(number)
+    indexes = Positions.blocked(blocks)
+    piece = Piece(lender, loan, positions.pick(indexes), move_out(edit slots, indexes))
+    tiles.push(Tile {
+      piece,
+      row: area.row,
+      column: area.column,
+      height: area.height,
+      width: area.width,
+    })
+  }
+
+  tiles
+}
+
 // The position of each item, in order.
 pub spec fn Piece.places(self) -> [Int] { @positions.list() }
 
@@ -167,4 +232,20 @@ pub spec fn Piece.is_dealt_from(self, whole: Piece<T>, hand: Int, count: Int) ->
 
   @is_part_of(whole)
     and every index, place in whole.places() { @places().has(place) == (index % count == hand) }
+}
+
+spec fn Tile.area(self) -> Area {
+  Area { row: @row, column: @column, height: @height, width: @width }
+}
+
+// Whether this is the grid's tile with this number, and has just the whole's items that fall in it.
+spec fn Tile.is_cut_from(self, whole: Piece<T>, grid: Grid, number: Int) -> Bool {
+  require grid.is_sound()
+
+  grid.is_laid_at(number, @area())
+    and @piece.size() == @height * @width
+    and @piece.is_part_of(whole)
+    and every index, place in whole.places() {
+      @piece.places().has(place) == (grid.tile_of(index) == number)
+    }
 }

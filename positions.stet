@@ -63,6 +63,11 @@ pub fn Positions.pick(self, indexes: Positions) -> Positions {
     return Positions.strided(stride.pick(spaced))
   }
 
+  // Blocks of a range are blocks too.
+  if @stride() is some(range) and range.step == 1 and indexes.form is :blocked(blocks) {
+    if blocks.size > 0 { return Positions.blocked(blocks.shifted(range.start)) }
+  }
+
   Positions.listed(List.filled_by(indexes.size(), i => @at(indexes.at(i))))
 }
 

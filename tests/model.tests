@@ -1,6 +1,6 @@
 // Compares an array and its pieces with a plain model, in which each piece is a list of positions.
 
-import lending { LendingArray, Piece, Refusal, Selection }
+import lending { CutRefusal, LendingArray, Piece, Refusal, Selection }
 
 const size = 24
 
@@ -25,6 +25,7 @@ type Step =
   | split_off(u8, u8)
   | deal(u8, Gap)
   | extract(u8, Request)
+  | cut(u8, Extent, Extent, Extent)
   | change(u8)
   | reverse_items(u8)
   | change_in_array(Place)
@@ -90,6 +91,13 @@ fn flaw_of(request: Request, wanted: [Int], limit: Int) -> Refusal? {
   none
 }
 
+fn flaw_of_cut(count: Size, row_length: Int, height: Int, width: Int) -> CutRefusal? {
+  if row_length < 1 { return :bad_row_length(row_length) }
+  if height < 1 { return :bad_height(height) }
+  if width < 1 { return :bad_width(width) }
+  if count % row_length > 0 { :short_row(count % row_length) } else { none }
+}
+
 // `values` and `held` are the model. Each list in `held` goes with the piece at the same index.
 type Trial {
   array: LendingArray<Int>,
@@ -111,6 +119,8 @@ fn Trial.take_step(edit self, step: Step) {
     :split_off(pick, at) => @split_off(Int(pick) % @pieces.size, at)
     :deal(pick, count) => @deal(Int(pick) % @pieces.size, count)
     :extract(pick, request) => @extract(Int(pick) % @pieces.size, request)
+    :cut(pick, row_length, height, width) =>
+      @cut(Int(pick) % @pieces.size, row_length, height, width)
     :change(pick) => @change(Int(pick) % @pieces.size)
     :reverse_items(pick) => @reverse_items(Int(pick) % @pieces.size)
     :give_back(pick) => @give_back(Int(pick) % @pieces.size)
@@ -161,6 +171,32 @@ fn Trial.extract(edit self, which: Int, request: Request) {
   @held[which].retain(position => not positions.has(position))
   @pieces.push(part)
   @held.push(positions)
+}
+
+fn Trial.cut(edit self, which: Int, row_length: Int, height: Int, width: Int) {
+  flaw = flaw_of_cut(@held[which].size, row_length, height, width)
+  tiles = @pieces[which].cut(row_length, height, width) catch reason {
+    expect reason == flaw
+    return
+  }
+
+  expect flaw is none
+  whole = @held[which].take()
+  var areas = List<(Int, Int, Int, Int)>()
+  for top in count_up(0, whole.size / row_length, height) {
+    for left in count_up(0, row_length, width) {
+      rows = count_up(top, min(top + height, whole.size / row_length), 1)
+      columns = count_up(left, min(left + width, row_length), 1)
+      areas.push((top, left, rows.size, columns.size))
+      @held.push(rows.flat_map(row => columns.map(column => whole[row * row_length + column])))
+    }
+  }
+
+  expect tiles.size == areas.size
+  for number, tile in take tiles {
+    expect (tile.row, tile.column, tile.height, tile.width) == areas[number]
+    @pieces.push(tile.piece)
+  }
 }
 
 fn Trial.change(edit self, which: Int) {
@@ -262,6 +298,17 @@ test "every small tile is lent or refused as the model says, while blocks and a 
           busy: List<Step> = [:lend(:blocks(2, 7, 12, none)), :lend(:tile(5, 1, 2, 0, 2))]
           run(busy + [:lend(:tile(row_length, top, height, left, width))])
         }
+      }
+    }
+  }
+}
+
+test "each kind of piece is cut, and its tiles cut again, as the model says" {
+  request = each(Request.range(3, 8), :to_end(2, 0), :blocks(3, 4, 0, none), :list([9, 2, 5, 0]))
+  for row_length in 0..=4 {
+    for height in 0..=4 {
+      for width in 0..=4 {
+        run([:lend(request), :cut(0, row_length, height, width), :cut(1, 2, 2, 1), :change(1)])
       }
     }
   }
