@@ -33,6 +33,44 @@ fn strides(edit array: LendingArray<Int>, step: Int) -> List<Piece<Int>> {
   List.filled_by(step, start => array.lend(Selection.every_nth(step, start)))
 }
 
+// The array is a picture with 2,500 rows of 4,000.
+fn tiles(edit array: LendingArray<Int>, side: Int) -> List<Piece<Int>> {
+  var pieces = List<Piece<Int>>()
+  for top in 0..2500 by side {
+    for left in 0..4000 by side {
+      pieces.push(array.lend(Selection.tile(4000, (top, top + side), (left, left + side))))
+    }
+  }
+
+  pieces
+}
+
+fn cut_up(edit array: LendingArray<Int>, height: Int, width: Int) -> List<Piece<Int>> {
+  var whole = array.lend(Selection.range(0, size)), pieces = List<Piece<Int>>()
+  cut = whole.cut(4000, height, width) catch reason { panic("the cut was refused: {reason}") }
+  for tile in take cut { pieces.push(tile.piece) }
+  pieces
+}
+
+// Asks for blocks whose runs drift by one, and so meet a loan's only after two thousand of them.
+fn refuse_blocks() {
+  var array = LendingArray(List.filled(size, 0))
+  started = Clock.monotonic()
+  _ = array.lend(Selection.blocks(1000, 4000))
+  lent = Clock.monotonic()
+  for _ in 0..1000 {
+    _ = array.lend(Selection.blocks(1000, 4001, start: 1000)) catch :already_out(8_008_000) {
+      continue
+    }
+
+    panic("the clash was missed")
+  }
+
+  (lending_took, refusing_took) = (lent - started, Clock.monotonic() - lent)
+  Console.print("lending blocks: {lending_took}, and a thousand refusals: {refusing_took}")
+  if refusing_took >= lending_took { panic("the refusals took longer than the loan") }
+}
+
 // Asks many times for a stride whose only clash is at its far end.
 fn refuse_often() {
   var array = LendingArray(List.filled(size, 0))
@@ -71,5 +109,19 @@ fn main() {
     [array.lend(Selection.positions(List.filled_by(size, n => n * 7919 % size)))]
   })
 
+  try_pattern("4 sets of blocks", (edit array) => {
+    List.filled_by(4, n => array.lend(Selection.blocks(1000, 4000, start: n * 1000)))
+  })
+
+  try_pattern("1,000 tiles", (edit array) => tiles(edit array, 100))
+  try_pattern("100,000 tiles", (edit array) => tiles(edit array, 10))
+  try_pattern("one range, cut into 160 tiles", (edit array) => cut_up(edit array, 256, 256))
+  try_pattern("one range, cut into a million tiles", (edit array) => cut_up(edit array, 5, 2))
+  try_pattern("one tile, split a million times", (edit array) => {
+    var piece = array.lend(Selection.tile(4000, (0, 2500), (0, 4000)))
+    List.filled_by(size / 10, _ => piece.split_off(piece.size() - 10))
+  })
+
   refuse_often()
+  refuse_blocks()
 }

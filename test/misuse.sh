@@ -49,6 +49,11 @@ refuse use-after-move '_ = piece.deal(2); array.give_back(piece)'
 refuse unmet-trait '_ = copy piece'
 refuse unmet-trait '_ = List.filled(2, piece)'
 
+# A tile holds a piece, so it can't be a way to copy one.
+allow 'for tile in take piece.cut(1, 1, 1) { array.give_back(tile.piece) }'
+refuse unmet-trait '_ = copy piece.cut(1, 1, 1)'
+refuse use-after-move 'for t in take piece.cut(1, 1, 1) { _ = t.piece.deal(1); _ = t.piece.deal(1) }'
+
 # A copy of an array would accept the original's pieces, and lend the same positions.
 allow 'var moved = array; moved.give_back(piece); _ = moved.recover()'
 refuse use-after-move 'var twin = array; twin.give_back(piece); _ = array.size()'

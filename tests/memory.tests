@@ -24,11 +24,29 @@ test "chunks that are cut from the front of a piece don't each keep room for the
   })
 }
 
+test "a loan of blocks or a tile, and a tile cut from a range, take no room for each position" {
+  tasks.isolated(limits, () => {
+    var array = LendingArray(List.filled(size, 0))
+    before = memory_left()
+    var pieces: List<Piece<Int>> = [
+      array.lend(Selection.blocks(30, 64, end: size / 2)),
+      array.lend(Selection.tile(64, (0, 32), (30, 64))),
+      array.lend(Selection.range(size / 2, size)),
+    ]
+
+    for tile in take pieces[2].cut(64, 20, 40) { pieces.push(tile.piece) }
+
+    // The items take 8 bytes each. Listing the smallest loan's positions would take 7,680.
+    expect before - memory_left() <= 8 * size + 4096
+    expect pieces.sum(piece => piece.size()) == size
+  })
+}
+
 type Few = Int where 1 <= it <= 5
 type Percent = Int where 0 <= it <= 100
 
 // `trim` splits a few items off at a time, until that much of the piece is left.
-type Division = split_off(Percent) | trim(Percent) | deal(Few) | extract(Few)
+type Division = split_off(Percent) | trim(Percent) | deal(Few) | extract(Few) | cut(Few)
 type Divisions = List<(u8, Division)> where it.size <= 12
 
 fn divide(edit pieces: List<Piece<Int>>, which: Int, division: Division) {
@@ -40,6 +58,10 @@ fn divide(edit pieces: List<Piece<Int>>, which: Int, division: Division) {
     }
     :deal(count) => pieces.append(pieces.remove(which).deal(count))
     :extract(step) => pieces.push(pieces[which].extract(Selection.every_nth(step)))
+    :cut(count) => {
+      tiles = pieces[which].cut(max(whole, 1), 1, whole / count + 1)
+      for tile in take tiles { pieces.push(tile.piece) }
+    }
   }
 }
 
@@ -50,7 +72,11 @@ fn memory_left() -> Int {
 test "however it's divided, a piece has room for at most twice its items" (divisions: Divisions) {
   // A list that grew to this size by doubling would have room for almost twice as many.
   lent = 1025
-  selection = each(Selection.range(0, lent), Selection.positions(List.filled_by(lent, n => n)))
+  selection = each(
+    Selection.range(0, lent),
+    Selection.tile(50, (0, 25), (0, 41)),
+    Selection.positions(List.filled_by(lent, n => n)),
+  )
   tasks.isolated(limits, () => {
     var array = LendingArray(List.filled(size, 0))
     var pieces: List<Piece<Int>> = [array.lend(selection)]
