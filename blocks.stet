@@ -1,7 +1,9 @@
 // Evenly spaced runs of neighboring positions, and the arithmetic that finds where two such sets of
 // runs meet. A rectangle of a picture is one, with a run for each row.
 
-import ./stride { Step, Stride, is_in_run }
+part proofs/blocks
+
+import ./stride { Step, Stride, divides_into, is_in_run }
 
 must only panic explicitly
 
@@ -112,6 +114,19 @@ pub fn Blocks.first_shared(self, other: Blocks) -> Size? {
   if @width == 1 and other.width == 1 { return @run_starts().first_shared(other.run_starts()) }
 
   // Where two runs overlap, the overlap begins at the start of one of them.
+  prove every position: Int {
+    if @has(position) and other.has(position) {
+      any first: Int {
+        first <= position
+          and @has(first)
+          and other.has(first)
+          and ((first - @start) % @step == 0 or (first - other.start) % other.step == 0)
+      }
+    }
+  } by {
+    prove overlap_start(self, other, position) <= position
+  }
+
   theirs = other.first_start_in(self)
   ours = @first_start_in(other) else return theirs
   min(ours, theirs else ours)

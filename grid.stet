@@ -48,6 +48,10 @@ pub fn Grid.tile_count(self) -> Size {
 pub fn Grid.tile(self, number: Size) -> (Area, Blocks) {
   proved require @is_sound() and number < @tiles_down() * @tiles_across()
   claim @is_laid_at(number, result.0)
+  claim every index in 0..@size {
+    result.0.covers(index, @row_length) == (@tile_of(index) == number)
+  }
+
   claim result.1.size == result.0.height * result.0.width
   claim every index: Int {
     result.1.has(index) == (0 <= index < @size and @tile_of(index) == number)

@@ -1,6 +1,7 @@
 // The items that a worker owns, with a record of where they belong.
 
 import uuid { Uuid }
+import ./blocks { lists_its_runs }
 import ./grid { Area, CutRefusal, Grid }
 import ./ledger { LoanNumber }
 import ./positions { Positions }
@@ -188,9 +189,18 @@ pub fn Piece.cut(edit self, row_length: Int, height: Int, width: Int) -> List<Ti
   var slots = into_slots(contents), tiles = List<Tile<T>>()
   tiles.reserve_exact(grid.tile_count())
   for number in 0..grid.tile_count() {
+    invariant tiles.size == number and slots.size == positions.list().size
+    invariant every earlier, tile in tiles { tile.is_cut_from(old self, grid, earlier) }
+    invariant every tile in tiles { tile.piece.indexes_in(old self).is_sorted() }
+    invariant every index, item in old @contents {
+      if grid.tile_of(index) >= number { identical(slots[index], some(item)) }
+    }
+
     (area, blocks) = grid.tile(number)
+    proof lists_its_runs(blocks)
     indexes = Positions.blocked(blocks)
     piece = Piece(lender, loan, positions.pick(indexes), move_out(edit slots, indexes))
+    prove piece.indexes_in(old self) == indexes.list()
     tiles.push(Tile {
       piece,
       row: area.row,

@@ -1,6 +1,6 @@
 // The positions that a piece's items came from.
 
-import ./blocks { Blocks }
+import ./blocks { Blocks, lists_its_runs }
 import ./stride { Stride }
 
 must only panic explicitly
@@ -21,6 +21,7 @@ pub fn Positions.strided(stride: Stride) -> Positions {
 pub fn Positions.blocked(blocks: Blocks) -> Positions {
   claim result.list() == blocks.list()
 
+  proof lists_its_runs(blocks)
   Positions { form: :blocked(blocks) }
 }
 
@@ -107,8 +108,14 @@ pub fn Positions.first_shared(self, other: Blocks) -> Size? {
   }
 
   match @form {
-    :strided(stride) => Blocks.of(stride).first_shared(other)
-    :blocked(blocks) => blocks.first_shared(other)
+    :strided(stride) => {
+      proof lists_its_runs(Blocks.of(stride))
+      Blocks.of(stride).first_shared(other)
+    }
+    :blocked(blocks) => {
+      proof lists_its_runs(blocks)
+      blocks.first_shared(other)
+    }
     :listed(list) => list.filter(position => other.index_of(position) is not none).min()
   }
 }

@@ -1,8 +1,9 @@
 // Laws about an array together with all of its pieces. They hold after any series of the methods
 // below, each of which makes one real call. The package's users can't import this file.
 
+import ./grid { Grid }
 import ./ledger
-import ./lending { LendingArray, Piece, Refusal, Selection }
+import ./lending { CutRefusal, LendingArray, Piece, Refusal, Selection, Tile }
 
 // An array, every piece that it has out, and the item that was last written to each position.
 pub type Circulation { array: LendingArray<Int>, pieces: List<Piece<Int>>, latest: List<Int> }
@@ -121,6 +122,29 @@ pub fn Circulation.deal(edit self, which: Size, count: Size) {
   spec first = @pieces.size
   @pieces.append(whole.deal(count))
   prove every index, place in places { @pieces[first + index % count].places().has(place) }
+}
+
+pub fn Circulation.cut(edit self, which: Size, row_length: Int, height: Int, width: Int)
+    fails CutRefusal {
+  require which < @pieces.size
+  claim never panics
+  claim terminates
+
+  spec places = @pieces[which].places()
+  spec grid = Grid { size: @pieces[which].size(), row_length, height, width }
+  spec first = @pieces.size
+  tiles = @pieces[which].cut(row_length, height, width)
+  @pieces.append(pieces_of(tiles))
+  prove every index, place in places { @pieces[first + grid.tile_of(index)].places().has(place) }
+}
+
+fn pieces_of(take tiles: List<Tile<Int>>) -> List<Piece<Int>> {
+  claim result.size == old tiles.size
+  claim every number, tile in old tiles { identical(result[number], tile.piece) }
+
+  var pieces = List<Piece<Int>>()
+  for tile in take tiles { pieces.push(tile.piece) }
+  pieces
 }
 
 // A write to a piece's item is a write to that item's position, and to no other. Any edit through

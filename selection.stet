@@ -1,6 +1,6 @@
 // What a caller asks for, and why it may be refused.
 
-import ./blocks { Blocks }
+import ./blocks { Blocks, lists_its_runs }
 import ./positions { Positions, has_no_repeats }
 import ./stride { Step, Stride, lists_its_positions }
 
@@ -63,7 +63,7 @@ pub fn Selection.tile(row_length: Int, rows: (Int, Int), columns: (Int, Int)) ->
   claim if result.is_well_formed() {
     every position: Int, size: Size {
       result.has(position, size) == any row in rows.0..rows.1 {
-        any column in columns.0..columns.1 { position == row * row_length + column }
+        any column in columns.0..columns.1 { position == position_at(row, column, row_length) }
       }
     }
   }
@@ -71,8 +71,15 @@ pub fn Selection.tile(row_length: Int, rows: (Int, Int), columns: (Int, Int)) ->
   claim every size: Size {
     result.fits(size)
       == (result.is_well_formed() and every row in rows.0..rows.1 {
-        every column in columns.0..columns.1 { 0 <= row * row_length + column < size }
+        every column in columns.0..columns.1 { 0 <= position_at(row, column, row_length) < size }
       })
+  }
+
+  prove every position: Int {
+    if row_length >= 1 {
+      position
+        == position_at(position.floor_div(row_length), position.floor_mod(row_length), row_length)
+    }
   }
 
   :tiled(Tiled { row_length, top: rows.0, bottom: rows.1, left: columns.0, right: columns.1 })
@@ -130,8 +137,16 @@ internal fn resolve(selection: Selection, size: Size) -> Positions fails Refusal
       proof lists_its_positions(stride)
       Positions.strided(stride)
     }
-    :blocked(blocked) => Positions.blocked(resolve_blocked(blocked, size))
-    :tiled(tiled) => Positions.blocked(resolve_tiled(tiled, size))
+    :blocked(blocked) => {
+      blocks = resolve_blocked(blocked, size)
+      proof lists_its_runs(blocks)
+      Positions.blocked(blocks)
+    }
+    :tiled(tiled) => {
+      blocks = resolve_tiled(tiled, size)
+      proof lists_its_runs(blocks)
+      Positions.blocked(blocks)
+    }
     :listed(list) => resolve_listed(list, size)
   }
 }
@@ -177,12 +192,14 @@ fn resolve_blocked(blocked: Blocked, size: Size) -> Blocks fails Refusal {
   if blocked.end is some(given) and given < start { fail :ends_before_start }
   end = blocked.end else size
   if end <= start { return Blocks.empty() }
+  prove selection.has(start, size)
   if not 0 <= start < size { fail :out_of_bounds(start) }
   if end <= size { return Blocks(start, end, step, width) }
 
   // An end that's past the array does no harm if all that lies between is in one gap between runs.
   within = (size - start) % step
   next = i128(size) + if within < width { 0 } else { step - within }
+  prove if next < end { selection.has(next, size) }
   if next < end { fail :out_of_bounds(Int(next)) }
   Blocks(start, size, step, width)
 }
@@ -192,6 +209,12 @@ fn resolve_tiled(tiled: Tiled, size: Size) -> Blocks fails Refusal {
   claim succeeds == selection.fits(size)
   claim if succeeds {
     every position: Int { result.has(position) == selection.has(position, size) }
+  }
+
+  claim if succeeds {
+    every position: Int {
+      if result.has(position) { position < size }
+    }
   }
 
   claim if fails reason { selection.has_flaw(reason, size) }
@@ -359,4 +382,10 @@ spec fn Tiled.is_empty(self) -> Bool { @top == @bottom or @left == @right }
 // Whether all of the tile's positions in this row exist.
 spec fn Tiled.has_row_inside(self, row: Int, size: Int) -> Bool {
   @left >= @right or (0 <= row * @row_length + @left and row * @row_length + @right <= size)
+}
+
+spec fn position_at(row: Int, column: Int, row_length: Int) -> Int {
+  opaque
+
+  row * row_length + column
 }

@@ -101,6 +101,19 @@ pub fn Stride.first_landing(self, origin: Size, period: Step, width: Int) -> Siz
   if skipped >= @size { return none }
   offset = @at(skipped) - origin
   found = steps_to_run(offset, @step, period, width)
+  prove every position: Int {
+    if @has(position) and is_in_run(position, origin, period, width) {
+      found is some(steps) and @start + (skipped + steps) * @step <= position
+    }
+  } by {
+    count = (position - @start) / @step - skipped
+    prove count >= 0 and position - origin == offset + count * @step
+
+    // Remainders repeat after `period` steps, so any landing implies one before that.
+    factor_reduces(offset, @step, count, period)
+    prove reaches(offset, @step, period, width, count % period)
+  }
+
   steps = try found
   if steps < @size - skipped { @at(skipped + steps) } else { none }
 }

@@ -2,6 +2,13 @@
 
 part of stride
 
+// A number has just one quotient and remainder.
+pub proof fn divides_into(quotient: Int, divisor: Int, remainder: Int) {
+  require quotient >= 0, 0 <= remainder < divisor
+  claim (quotient * divisor + remainder) / divisor == quotient
+  claim (quotient * divisor + remainder) % divisor == remainder
+}
+
 // Only a factor's remainder matters to the remainder of the whole.
 proof fn factor_reduces(offset: Int, a: Int, b: Int, modulus: Int) {
   require offset >= 0, a >= 0, b >= 0, modulus >= 1
@@ -17,6 +24,12 @@ proof fn steps_give_laps(offset: Int, step: Int, modulus: Int, width: Int, count
   spec laps = (count * step - gap) / modulus
   claim 0 <= laps < step and gap + laps * modulus <= count * step
   claim reaches(gap + (width - 1), modulus % step, step, width, laps)
+
+  within = (count * step - gap) % modulus
+  prove offset + count * step == (offset / modulus + 1 + laps) * modulus + within
+  divides_into(offset / modulus + 1 + laps, modulus, within)
+  prove gap + (width - 1) + laps * modulus == count * step + (width - 1 - within)
+  factor_reduces(gap + (width - 1), laps, modulus, step)
 }
 
 // Each answer to the smaller problem gives an answer to the original one.
