@@ -1,8 +1,13 @@
-// Three workers each change their own items of one array, at the same time.
+// Workers each change their own items of one array, at the same time.
 
 import lending { LendingArray, Selection }
 
 fn main() {
+  mark_words()
+  shade_picture()
+}
+
+fn mark_words() {
   var words =
     LendingArray<Text>.new(["ant", "bee", "cat", "dog", "eel", "fox", "gnu", "hen", "owl"])
 
@@ -27,4 +32,19 @@ fn main() {
 
   for piece in take pieces { words.give_back(piece) }
   Console.print(words.recover().join(" "))
+}
+
+fn shade_picture() {
+  // The picture has 5 rows of 7 pixels, and all but its border is lent.
+  var picture = LendingArray<Text>.new(List.filled(5 * 7, "."))
+  var inside = picture.lend(Selection.tile(7, rows: (1, 4), columns: (1, 6)))
+
+  // That piece has rows of 5. Each worker fills one of its tiles with its own number.
+  var tiles = inside.cut(row_length: 5, height: 2, width: 2)
+  tiles.parallel_each((worker, edit tile) => {
+    for edit pixel in tile.piece.items() { pixel = "{worker}" }
+  })
+
+  for tile in take tiles { picture.give_back(tile.piece) }
+  for row in picture.recover().chunks(7) { Console.print(row.join("")) }
 }
