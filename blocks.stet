@@ -3,7 +3,7 @@
 
 part proofs/blocks
 
-import ./stride { Step, Stride, divides_into, is_in_run }
+import ./stride { Step, Stride, is_in_run }
 
 must only panic explicitly
 

@@ -21,7 +21,6 @@ pub fn Positions.strided(stride: Stride) -> Positions {
 pub fn Positions.blocked(blocks: Blocks) -> Positions {
   claim result.list() == blocks.list()
 
-  proof lists_its_runs(blocks)
   Positions { form: :blocked(blocks) }
 }
 

@@ -107,7 +107,6 @@ pub fn Stride.first_landing(self, origin: Size, period: Step, width: Int) -> Siz
     }
   } by {
     count = (position - @start) / @step - skipped
-    prove count >= 0 and position - origin == offset + count * @step
 
     // Remainders repeat after `period` steps, so any landing implies one before that.
     factor_reduces(offset, @step, count, period)

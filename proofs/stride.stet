@@ -2,13 +2,6 @@
 
 part of stride
 
-// A number has just one quotient and remainder.
-pub proof fn divides_into(quotient: Int, divisor: Int, remainder: Int) {
-  require quotient >= 0, 0 <= remainder < divisor
-  claim (quotient * divisor + remainder) / divisor == quotient
-  claim (quotient * divisor + remainder) % divisor == remainder
-}
-
 // Only a factor's remainder matters to the remainder of the whole.
 proof fn factor_reduces(offset: Int, a: Int, b: Int, modulus: Int) {
   require offset >= 0, a >= 0, b >= 0, modulus >= 1
@@ -27,8 +20,6 @@ proof fn steps_give_laps(offset: Int, step: Int, modulus: Int, width: Int, count
 
   within = (count * step - gap) % modulus
   prove offset + count * step == (offset / modulus + 1 + laps) * modulus + within
-  divides_into(offset / modulus + 1 + laps, modulus, within)
-  prove gap + (width - 1) + laps * modulus == count * step + (width - 1 - within)
   factor_reduces(gap + (width - 1), laps, modulus, step)
 }
 
