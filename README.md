@@ -1,5 +1,5 @@
 # lending
-An array that moves a range, every nth item or a list of positions out as a piece that a worker owns. It refuses loans that overlap, and puts each piece back where it belongs. Pieces can be divided further, and returned in any order. Items are moved and never copied, so they can be of any type that holds no borrows.
+An array that moves a range, every nth item, blocks, a tile or a list of positions out as a piece that a worker owns. It refuses loans that overlap, and puts each piece back where it belongs. Pieces can be divided further, and returned in any order. Items are moved and never copied, so they can be of any type that holds no borrows.
 
 ```stet
 import local/lending { LendingArray, Selection }
@@ -25,17 +25,58 @@ fn main() {
 
 Add it to a program with `stet add DIR local/lending`, where DIR is this folder. Then write `may use Random` below its entry in package.stet, since each array knows its pieces by a random id. demo/main.stet is another program to start from.
 
+## A picture, by tiles
+Lend a rectangle of a picture as a tile, or cut a piece into tiles for several workers.
+
+```stet
+import local/lending { LendingArray, Selection }
+
+fn main() {
+  // The picture has 5 rows of 7 pixels, and all but its border is lent.
+  var picture = LendingArray(List.filled(5 * 7, u8(0)))
+  var inside = picture.lend(Selection.tile(7, rows: (1, 4), columns: (1, 6)))
+
+  // That piece has rows of 5. Each worker fills one of its tiles with a shade of its own.
+  var tiles = inside.cut(row_length: 5, height: 2, width: 2)
+  tiles.parallel_each((worker, edit tile) => {
+    for edit pixel in tile.piece.items() { pixel = u8(worker + 1) }
+  })
+
+  for tile in take tiles { picture.give_back(tile.piece) }
+  for row in picture.recover().chunks(7) { Console.print("{row.map(pixel => Int(pixel))}") }
+  // [0, 0, 0, 0, 0, 0, 0]
+  // [0, 1, 1, 2, 2, 3, 0]
+  // [0, 1, 1, 2, 2, 3, 0]
+  // [0, 4, 4, 5, 5, 6, 0]
+  // [0, 0, 0, 0, 0, 0, 0]
+}
+```
+
 ## Calls
 | Selection | What it selects |
 |-|-|
 | `Selection.range(start, end)` | From `start` up to `end`, which is left out. |
 | `Selection.every_nth(step, start: 0, end: none)` | `start`, `start + step` and so on, up to `end`, or else to the end of the array. |
+| `Selection.blocks(width, step, start: 0, end: none)` | `width` neighbors from `start`, and again every `step`. `end`, or else the end of the array, cuts the last run short. |
+| `Selection.tile(row_length, rows, columns)` | The positions `row * row_length + column`, row by row. `rows` and `columns` are each `(start, end)`, and the end is left out. The array's last row may be short. |
 | `Selection.positions(list)` | Those positions, in that order. |
+
+| Refusal | Why |
+|-|-|
+| `:already_out(position)` | Another piece has that position. |
+| `:out_of_bounds(position)` | There's no such position. |
+| `:repeated(position)` | A list has it twice. |
+| `:bad_step(step)` | The step is below 1. |
+| `:ends_before_start` | The selection, or one of a tile's ranges, ends before it starts. |
+| `:bad_width(width)` | The blocks' width is below 1, or above their step. |
+| `:bad_row_length(row_length)` | A tile's row length is below 1. |
+| `:column_out_of_bounds(column)` | That's the tile's lowest column that's below 0, or at or past the row length. |
+| `:row_out_of_bounds(row)` | That's the lowest row in which the tile has a position that doesn't exist. |
 
 | LendingArray | What it does |
 |-|-|
 | `LendingArray.new(items)` | Takes over a List. |
-| `lend(selection)` | Moves the items out as a Piece. It fails with a Refusal: `:already_out(position)`, `:out_of_bounds(position)`, `:repeated(position)`, `:bad_step(step)` or `:ends_before_start`. |
+| `lend(selection)` | Moves the items out as a Piece. It fails with a Refusal. |
 | `refusal(selection)` | Returns why `lend` would refuse, or none. |
 | `give_back(piece)` | Puts the items back. If another array lent them, it fails with a ForeignPiece, whose `piece` is yours again. |
 | `recover()` | Ends the array and returns its List. If a position is out, it fails with a StillOut, which has that `position` and the `array`. |
@@ -49,29 +90,33 @@ Add it to a program with `stet add DIR local/lending`, where DIR is this folder.
 | `split_off(index)` | Moves the items from that index on into a new piece. |
 | `deal(count)` | Deals all the items into that many pieces, like cards. |
 | `extract(selection)` | Moves the selected items into a new piece, or fails with a Refusal. |
+| `cut(row_length, height, width)` | Moves all the items into Tiles, left to right and then top to bottom, and leaves the piece empty. Those at the right and bottom edges are smaller where they have to be. A Tile has a `piece`, its first `row` and `column`, and its `height` and `width`. It fails with a CutRefusal, and the piece is as it was: `:bad_row_length(n)`, `:bad_height(n)` or `:bad_width(n)` for a number below 1, or `:short_row(items_left_over)`. |
 
-A piece is divided by its own indexes, which start at 0, and not by the array's positions, so the "position" that a refused `extract` names is an index too. Neither a piece nor an array can be copied, so giving a piece back twice doesn't compile. If you drop a piece, its positions stay out, and the array can't be recovered.
+A piece is divided by its own indexes, which start at 0, and not by the array's positions, so the "position" that a refused `extract` names is an index too, and a Tile's `row` and `column` are counted in the piece that was cut. Neither a piece nor an array can be copied, so giving a piece back twice doesn't compile. If you drop a piece, its positions stay out, and the array can't be recovered.
 
 ## Cost
-Lending and giving back take time in proportion to the piece, and `deal` and `extract` to the piece that's divided. `split_off` takes it in proportion to the new piece, on average, so cut many chunks from the end and not from the front. A piece keeps room for at most twice its items. A refused `recover` searches the array, so to see whether everything is back, test `out_count == 0`.
+Lending and giving back take time in proportion to the piece, and `deal`, `extract` and `cut` to the piece that's divided. `split_off` takes it in proportion to the new piece, on average, so cut many chunks from the end and not from the front. A piece keeps room for at most twice its items. A refused `recover` searches the array, so to see whether everything is back, test `out_count == 0`.
 
-A range or a stride is compared by arithmetic with each range or stride that's out, and with each position of a list that's out, so finding a clash doesn't depend on how long the strides are. The array searches a selection's positions for a clash only if it's a list, if it has fewer of them than those comparisons, or if it meets a part that's back of a loan that's still open.
+A loan of a range, a stride, blocks or a tile takes the same room for its positions however many it has, and so does a tile that's cut from a range. Other tiles that are cut, and parts that are divided from blocks or a tile, may take 8 bytes for each position. So to cut a whole picture, lend it as a range.
+
+A range, a stride, blocks or a tile is compared by arithmetic with each of those that's out, and with each position of a list that's out, so finding a clash doesn't depend on how many runs they have, or how wide those are. The array searches a selection's positions for a clash only if it's a list, if it has fewer of them than those comparisons, or if it meets a part that's back of a loan that's still open.
 
 ## What's proved
-proved.stet has these for an array and all of its pieces, through any series of loans, divisions, returns and writes through `items()` or `get`:
+proved.stet has these for an array and all of its pieces, through any series of loans, divisions, cuts, returns and writes through `items()` or `get`:
 - No position is in two pieces at once.
 - A selection that's well formed and inside the array is lent unless a piece has one of its positions. A clash names the first such position in the selection's order, and is only reported if the selection has no fault of its own.
 - Each position has the item that was last written to it, or else the one that it started with, whether it's in the array or in a piece. `get` reaches an item exactly when no piece has its position.
 - An array accepts its own pieces at any time. An array with another id never does: it hands the piece back as it was, and neither array changes.
 - The array is recovered exactly when no piece has an item, and then has every item in its place.
-- Each of these steps comes to an end. None of them panics, if its indexes and counts are in range, and nor do `new` and `refusal`. That leaves out running out of memory or stack, and making more loans than an Int can count.
+- Each of these steps comes to an end. None of them panics, if its indexes and counts are in range, and nor do `new` and `refusal`. A selection or a cut may have any numbers at all. That leaves out running out of memory or stack, and making more loans than an Int can count.
 
 These are proved of single calls:
-- `Selection.range`, `every_nth` and `positions` select the positions that the table above says.
-- The arithmetic finds the lowest position that two strides share, whenever there is one.
+- `Selection.range`, `every_nth`, `blocks`, `tile` and `positions` select the positions that the table above says.
+- The arithmetic finds the lowest position that any two ranges, strides, blocks or tiles share, whenever there is one.
 - A loan has just the selected items, in order. Whatever a piece holds when it's given back goes to its positions, and no other item changes.
 - Each way of dividing gives each part just the items that it should have. They keep their order, except that an extracted piece is in its selection's order.
-- A refused call changes nothing, gives a reason that's true, and hands back the piece or array that it was given. `:out_of_bounds` and `:repeated` name the selection's first position that's at fault, and StillOut names the lowest position that's out.
+- A piece is cut exactly when the three numbers are at least 1 and it's a whole number of rows. The tiles have the order, places and sizes that the table says, and each item is in exactly one, the one that covers its row and column.
+- A refused call changes nothing, gives a reason that's true, and hands back the piece or array that it was given. `:out_of_bounds` and `:repeated` name the selection's first position that's at fault, a tile's refusal names its lowest such column or row, and StillOut names the lowest position that's out.
 - A piece is accepted exactly when it carries the array's id.
 
 Where the proofs stop:
@@ -79,6 +124,6 @@ Where the proofs stop:
 - They suppose that two arrays have different ids, which is a matter of chance. A test shows that each of an id's 122 random bits counts. But two arrays that are made under providers of `Random` with the same seed accept each other's pieces, and then mix up their items or panic. So in a test, make them all under one fake. To keep a program from providing its own, put `nobody may use Random.implement` below `limits` in its package.stet.
 - They suppose that a user can't copy a piece or an array, make a piece, or change the fields of either. The compiler enforces that, and test/misuse.sh tests that it rejects such programs in a project that has added the package.
 
-Only tested, mostly against a plain model: `every_nth`'s defaults, the messages, that a clash is found without visiting a stride's positions, how much memory a piece keeps, and use from several tasks or threads.
+Only tested, mostly against a plain model: the defaults of `every_nth` and `blocks`, the messages, that a clash is found without visiting a selection's positions, how long a cut takes, how much memory a piece keeps, and use from several tasks or threads.
 
 Checked at run time: an index that's outside a piece, or dealing into no pieces, panics.
