@@ -87,8 +87,9 @@ pub fn Stride.first_shared(self, other: Stride) -> Size? {
 }
 
 // Returns the stride's first position that's in one of some endless runs. Those are `width` long,
-// and start at `origin` and every `period` after it.
-pub fn Stride.first_landing(self, origin: Size, period: Step, width: Int) -> Size? {
+// and start at `origin` and every `period` after it. It's inline so that comparing two strides
+// doesn't pay for a width.
+pub inline fn Stride.first_landing(self, origin: Size, period: Step, width: Int) -> Size? {
   require width >= 1
   claim if result is some(first) { @has(first) and is_in_run(first, origin, period, width) }
   claim every position: Int {
