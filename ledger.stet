@@ -1,7 +1,7 @@
 // The loans that an array has open, each with the positions that it was lent.
 
 import ./blocks { Blocks }
-import ./positions { Positions, has_no_repeats }
+import ./positions { Origin, Positions, has_no_repeats }
 
 must only panic explicitly
 
@@ -84,6 +84,11 @@ pub fn Ledger.settle(edit self, number: LoanNumber, positions: Positions) {
   loan.out_count = Size.of(loan.out_count - positions.size()) else panic("a position returns once")
   loan.out = proof_only(loan.out.difference(SpecSet.of(positions.list())))
   if loan.out_count == 0 { _ = @loans.swap_remove(number) }
+}
+
+// Records that these positions are back, each to its own loan.
+pub fn Ledger.settle_each(edit self, origins: [Origin]) {
+  for origin in origins { @settle(origin.loan, Positions.listed([origin.position])) }
 }
 
 // Returns the lowest position that some blocks share with any open loan.

@@ -15,6 +15,7 @@ must only panic explicitly
 
 pub type Piece<T: Owned> = pieces.Piece<T>
 pub type Tile<T: Owned> = pieces.Tile<T>
+pub type ForeignPiece<T: Owned> = pieces.ForeignPiece<T>
 pub type Selection = selections.Selection
 pub type Strided = selections.Strided
 pub type Blocked = selections.Blocked
@@ -32,13 +33,6 @@ pub unique type LendingArray<T: Owned> {
   pub readonly out_count: Size,
 }
   claim @out_count == @slots.count(slot => slot is none)
-
-// A piece was offered to an array that didn't lend it. This hands the piece back.
-pub unique data ForeignPiece<T: Owned> { piece: Piece<T> }
-
-ForeignPiece<T: Owned> is Shown {
-  fn text(self) -> Text { "the piece was lent by another array" }
-}
 
 // An array wasn't whole. This hands the array back, with the lowest position that's out.
 pub unique data StillOut<T: Owned> { array: LendingArray<T>, position: Size }
@@ -195,7 +189,10 @@ pub fn LendingArray.give_back(edit self, take piece: Piece<T>) fails ForeignPiec
   (loan, positions, items) = piece.into_parts()
   move_in(edit @slots, positions, items)
   @out_count -= positions.size()
-  @ledger.settle(loan, positions)
+  match positions.origins() {
+    some(origins) => @ledger.settle_each(origins)
+    none => @ledger.settle(loan, positions)
+  }
 }
 
 pub fn LendingArray.is_lender_of(self, piece: Piece<T>) -> Bool { piece.lender == @id }

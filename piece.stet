@@ -15,6 +15,9 @@ must only panic explicitly
 // back twice. If it's dropped, its positions stay out for good.
 pub unique type Piece<T: Owned> {
   internal readonly lender: Uuid,
+
+  // The loan that the items came from. It's ignored if the positions are joined, since each of
+  // those has its own.
   internal readonly loan: LoanNumber,
   internal readonly positions: Positions,
   internal readonly contents: List<T>,
@@ -33,6 +36,14 @@ pub unique data Tile<T: Owned> {
   column: Size,
   height: Size,
   width: Size,
+}
+
+// A piece was offered to an array that didn't lend it, or to a piece of such an array. This hands
+// the piece back.
+pub unique data ForeignPiece<T: Owned> { piece: Piece<T> }
+
+ForeignPiece<T: Owned> is Shown {
+  fn text(self) -> Text { "the piece was lent by another array" }
 }
 
 internal fn Piece.new(
@@ -211,6 +222,21 @@ pub fn Piece.cut(edit self, row_length: Int, height: Int, width: Int) -> List<Ti
   }
 
   tiles
+}
+
+// Moves the other piece's items to the end of this one. Each keeps its position, and the pieces can
+// be of different loans, as long as one array lent both.
+pub fn Piece.join(edit self, take other: Piece<T>) fails ForeignPiece<T> {
+  if other.lender != @lender { fail ForeignPiece { piece: other } }
+  (loan, positions, items) = other.into_parts()
+
+  // The lists grow by half. If they doubled, a small split would shrink them again, and joining and
+  // splitting by turns would move every item each time.
+  size = @size() + items.size
+  if size > @room { @room = max(size, @size() + @size() / 2) }
+  @positions.join(@loan, positions, loan, @room)
+  @contents.reserve_exact(@room - @contents.size)
+  @contents.append(items)
 }
 
 // The position of each item, in order.

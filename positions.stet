@@ -1,6 +1,7 @@
 // The positions that a piece's items came from.
 
 import ./blocks { Blocks, lists_its_runs }
+import ./ledger { LoanNumber }
 import ./stride { Stride }
 
 must only panic explicitly
@@ -10,7 +11,12 @@ pub type Positions { form: Form }
   claim has_no_repeats(@form.list())
   claim every position in @form.list() { 0 <= position <= 1 << 56 }
 
-type Form = strided(Stride) | blocked(Blocks) | listed(List<Size>)
+// Joined positions can be of several loans. Those are kept here, and not in a field of the piece,
+// so that they take no room in a piece that was never joined.
+type Form = strided(Stride) | blocked(Blocks) | listed(List<Size>) | joined(List<Origin>)
+
+// A position, and the loan that it's out under.
+pub data Origin { position: Size, loan: LoanNumber }
 
 pub fn Positions.strided(stride: Stride) -> Positions {
   claim result.list() == stride.list() and result.stride() == stride
@@ -39,6 +45,7 @@ pub fn Positions.size(self) -> Size {
     :strided(stride) => stride.size
     :blocked(blocks) => blocks.size
     :listed(list) => list.size
+    :joined(origins) => origins.size
   }
 }
 
@@ -50,6 +57,7 @@ pub fn Positions.at(self, index: Int) -> Size {
     :strided(stride) => stride.at(index)
     :blocked(blocks) => blocks.at(index)
     :listed(list) => list[index]
+    :joined(origins) => origins[index].position
   }
 }
 
@@ -66,6 +74,10 @@ pub fn Positions.pick(self, indexes: Positions) -> Positions {
   // Blocks of a range are blocks too.
   if @stride() is some(range) and range.step == 1 and indexes.form is :blocked(blocks) {
     if blocks.size > 0 { return Positions.blocked(blocks.shifted(range.start)) }
+  }
+
+  if @form is :joined(origins) {
+    return Positions { form: :joined(List.filled_by(indexes.size(), i => origins[indexes.at(i)])) }
   }
 
   Positions.listed(List.filled_by(indexes.size(), i => @at(indexes.at(i))))
@@ -89,7 +101,34 @@ pub fn Positions.split_off(edit self, index: Size) -> Positions {
       Positions.listed(tail)
     }
     :listed(list) => Positions.listed(list.split_off(index))
+    :joined(origins) => Positions { form: :joined(origins.split_off(index)) }
   }
+}
+
+// Adds the other positions after these, in a list that has room for `room` in all. Each side comes
+// with the loan that it's of, unless it's joined already.
+pub fn Positions.join(
+  edit self,
+  loan: LoanNumber,
+  other: Positions,
+  other_loan: LoanNumber,
+  room: Size,
+) {
+  if @form is not :joined(_) {
+    var origins = List<Origin>()
+    origins.reserve_exact(room)
+    @push_origins(loan, edit origins)
+    @form = :joined(origins)
+  }
+
+  :joined(origins) = edit @form else never
+  origins.reserve_exact(room - origins.size)
+  other.push_origins(other_loan, edit origins)
+}
+
+fn Positions.push_origins(self, loan: LoanNumber, edit origins: List<Origin>) {
+  if @form is :joined(own) { return origins.extend(own) }
+  for index in 0..@size() { origins.push(Origin { position: @at(index), loan }) }
 }
 
 // Frees the room of any positions that have been split off.
@@ -97,6 +136,7 @@ pub fn Positions.shrink_to_fit(edit self) {
   claim @list() == (old self).list()
 
   if edit @form is :listed(list) { list.shrink_to_fit() }
+  if edit @form is :joined(origins) { origins.shrink_to_fit() }
 }
 
 // Returns the lowest of these positions that some blocks have, without visiting the blocks' own.
@@ -116,6 +156,10 @@ pub fn Positions.first_shared(self, other: Blocks) -> Size? {
       blocks.first_shared(other)
     }
     :listed(list) => list.filter(position => other.index_of(position) is not none).min()
+    :joined(origins) => origins
+      .map(origin => origin.position)
+      .filter(position => other.index_of(position) is not none)
+      .min()
   }
 }
 
@@ -133,8 +177,13 @@ pub fn Positions.blocks(self) -> Blocks? {
   match @form {
     :strided(stride) => Blocks.of(stride)
     :blocked(blocks) => blocks
-    :listed(_) => none
+    :listed(_) | :joined(_) => none
   }
+}
+
+// Returns each position with its loan, if they're joined.
+pub fn Positions.origins(self) -> [Origin]? {
+  if @form is :joined(origins) { origins[..] } else { none }
 }
 
 pub spec fn Positions.list(self) -> [Int] { @form.list() }
@@ -144,6 +193,7 @@ spec fn Form.list(self) -> [Int] {
     :strided(stride) => stride.list()
     :blocked(blocks) => blocks.list()
     :listed(list) => list
+    :joined(origins) => origins.map(origin => Int(origin.position))
   }
 }
 
