@@ -26,6 +26,8 @@ type Step =
   | deal(u8, Gap)
   | extract(u8, Request)
   | cut(u8, Extent, Extent, Extent)
+  | join(u8, u8)
+  | join_stranger(u8)
   | change(u8)
   | reverse_items(u8)
   | change_in_array(Place)
@@ -121,6 +123,8 @@ fn Trial.take_step(edit self, step: Step) {
     :extract(pick, request) => @extract(Int(pick) % @pieces.size, request)
     :cut(pick, row_length, height, width) =>
       @cut(Int(pick) % @pieces.size, row_length, height, width)
+    :join(pick, other_pick) => @join(pick, Int(other_pick) % @pieces.size)
+    :join_stranger(pick) => @join_stranger(Int(pick) % @pieces.size)
     :change(pick) => @change(Int(pick) % @pieces.size)
     :reverse_items(pick) => @reverse_items(Int(pick) % @pieces.size)
     :give_back(pick) => @give_back(Int(pick) % @pieces.size)
@@ -197,6 +201,22 @@ fn Trial.cut(edit self, which: Int, row_length: Int, height: Int, width: Int) {
     expect (tile.row, tile.column, tile.height, tile.width) == areas[number]
     @pieces.push(tile.piece)
   }
+}
+
+// Joins the second piece onto one of the others, if there are any.
+fn Trial.join(edit self, pick: Int, second: Int) {
+  if @pieces.size < 2 { return }
+  (piece, positions) = (@pieces.remove(second), @held.remove(second))
+  first = pick % @pieces.size
+  @pieces[first].join(piece)
+  @held[first].append(positions)
+}
+
+fn Trial.join_stranger(edit self, which: Int) {
+  var stranger = LendingArray(@values)
+  foreign = stranger.lend(Selection.range(0, size))
+  @pieces[which].join(foreign) catch refused { stranger.give_back(refused.piece) }
+  expect stranger.recover() == @values
 }
 
 fn Trial.change(edit self, which: Int) {
@@ -277,6 +297,14 @@ test "any steps on a busy array agree with the model" (steps: List<Step>) {
   run(busy + steps + steps)
 }
 
+// These start with a piece that has some of three loans, one of which is partly back and lent
+// again.
+test "any steps on a joined piece agree with the model" (steps: List<Step>) {
+  loans: List<Step> = [:lend(:range(0, 8)), :split_off(0, 5), :give_back(1), :lend(:to_end(3, 6))]
+  joins: List<Step> = [:lend(:list([20, 7, 10])), :join(1, 0), :join(0, 1)]
+  run(loans + joins + steps + steps)
+}
+
 test "every pair of strides is lent or refused as the model says" {
   for first_step in 1..=7 {
     for second_step in 1..=7 {
@@ -312,4 +340,13 @@ test "each kind of piece is cut, and its tiles cut again, as the model says" {
       }
     }
   }
+}
+
+test "any two kinds of piece are joined, divided and joined again as the model says" {
+  first =
+    each(Request.range(0, 0), :range(2, 4), :stride(3, 0, 9), :tile(4, 0, 2, 1, 2), :list([7, 0]))
+  second = each(Request.range(0, 0), :to_end(2, 12), :blocks(2, 3, 12, none), :list([23, 9]))
+  division = each(Step.split_off(0, 3), :deal(0, 3), :extract(0, :to_end(2, 1)), :cut(0, 2, 2, 1))
+  joined: List<Step> = [:lend(first), :lend(second), :join(0, 1), :reverse_items(0)]
+  run(joined + [division, :change(1), :join(0, 0), :give_back(0), :lend(:to_end(5, 2))])
 }

@@ -44,3 +44,29 @@ test "tasks that compete for overlapping strides lose no update" {
     }
   })
 }
+
+// Adds one to two counters, which it borrows one at a time and gives back as one piece. Each task
+// borrows the lower one first, so none can wait for ever.
+fn count_pair(lower: Int, higher: Int) {
+  var piece = wait_for(lower)
+  piece.join(wait_for(higher)) catch _ { never }
+  for edit counter in piece.items() { counter += 1 }
+  _ = tasks.sleep(1ms)
+  Counters.give_back(piece)
+}
+
+fn wait_for(position: Int) -> Piece<Int> {
+  loop {
+    _ = tasks.sleep(1ms)
+    if take Counters.lend(Selection.positions([position])) is some(piece) { return piece }
+  }
+}
+
+test "tasks that join loans which they compete for lose no update" {
+  simulate(only: [], () => {
+    with Counters = Desk { array: LendingArray(List.filled(4, 0)) } {
+      tasks.each_index(4, worker => count_pair(worker / 2, 2 + worker % 2))
+      for position in 0..4 { expect Counters.get(position) == 2 }
+    }
+  })
+}
