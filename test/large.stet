@@ -52,6 +52,29 @@ fn cut_up(edit array: LendingArray<Int>, height: Int, width: Int) -> List<Piece<
   pieces
 }
 
+// Joins each of the other pieces onto the first.
+fn gather(take pieces: List<Piece<Int>>) -> List<Piece<Int>> {
+  var first = pieces.remove(0)
+  for piece in take pieces { join(edit first, piece) }
+  [first]
+}
+
+fn join(edit first: Piece<Int>, take second: Piece<Int>) {
+  first.join(second) catch refused { panic("the join was refused: {refused}") }
+}
+
+// This would take hours if each round grew the piece's lists and then shrank them again.
+fn join_and_split_by_turns(edit array: LendingArray<Int>) -> List<Piece<Int>> {
+  var piece = array.lend(Selection.range(0, size - 1))
+  join(edit piece, array.lend(Selection.range(size - 1, size)))
+  for _ in 0..1_000_000 {
+    tail = piece.split_off(size - 10)
+    join(edit piece, tail)
+  }
+
+  [piece]
+}
+
 // Asks for blocks whose runs drift by one, and so meet a loan's only after two thousand of them.
 fn refuse_blocks() {
   var array = LendingArray(List.filled(size, 0))
@@ -122,6 +145,20 @@ fn main() {
     List.filled_by(size / 10, _ => piece.split_off(piece.size() - 10))
   })
 
+  try_pattern("a million hands, gathered", (edit array) => {
+    gather(array.lend(Selection.range(0, size)).deal(size / 10))
+  })
+
+  try_pattern("a million ranges, gathered", (edit array) => gather(ranges(edit array, 10)))
+  try_pattern("4 strides, gathered and dealt", (edit array) => {
+    var gathered = gather(strides(edit array, 4))
+    gathered.remove(0).deal(8)
+  })
+
+  try_pattern(
+    "joined and split a million times",
+    (edit array) => join_and_split_by_turns(edit array),
+  )
   refuse_often()
   refuse_blocks()
 }

@@ -42,6 +42,17 @@ test "a loan of blocks or a tile, and a tile cut from a range, take no room for 
   })
 }
 
+// Only a joined piece pays for knowing the loan of each position.
+test "a piece takes at most 96 bytes, apart from its lists" {
+  tasks.isolated(limits, () => {
+    before = memory_left()
+    var pieces = List<Piece<Int>>()
+    pieces.reserve_exact(1024)
+    expect before - memory_left() <= 96 * 1024 + 128
+    expect pieces.is_empty()
+  })
+}
+
 type Few = Int where 1 <= it <= 5
 type Percent = Int where 0 <= it <= 100
 
@@ -82,13 +93,43 @@ test "however it's divided, a piece has room for at most twice its items" (divis
     var pieces: List<Piece<Int>> = [array.lend(selection)]
     for (pick, division) in divisions { divide(edit pieces, Int(pick) % pieces.size, division) }
 
-    // Dropping a piece shows what it held. An item and its position take 8 bytes each, and the
-    // allocator rounds each of their two lists up by less than 128.
-    while pieces.last() is some(last) {
-      allowed = 2 * 16 * last.size() + 2 * 128
-      before = memory_left()
-      _ = pieces.pop()
-      expect memory_left() - before <= allowed
-    }
+    // An item and its position take 8 bytes each.
+    expect_room_for_twice(pieces, bytes_each: 16)
   })
+}
+
+type Rounds = List<(u8, Division, u8)> where it.size <= 12
+
+test "however it's joined and divided, a piece has room for at most twice its items" (
+  rounds: Rounds,
+) {
+  tasks.isolated(limits, () => {
+    var array = LendingArray(List.filled(size, 0))
+    var pieces: List<Piece<Int>> = [array.lend(Selection.range(0, 700))]
+    for start in 700..1100 by 100 {
+      pieces[0].join(array.lend(Selection.range(start, start + 100))) catch _ { never }
+    }
+
+    for (pick, division, join_count) in rounds {
+      divide(edit pieces, Int(pick) % pieces.size, division)
+      for _ in 0..Int(join_count) % pieces.size {
+        last = pieces.remove(pieces.size - 1)
+        pieces[Int(pick) % pieces.size].join(last) catch _ { never }
+      }
+    }
+
+    // An item, its position and its loan take 8 bytes each.
+    expect_room_for_twice(pieces, bytes_each: 24)
+  })
+}
+
+// Dropping a piece shows what it held. The allocator rounds each of its two lists up by less than
+// 128 bytes.
+fn expect_room_for_twice(take pieces: List<Piece<Int>>, bytes_each: Int) {
+  while pieces.last() is some(last) {
+    allowed = 2 * bytes_each * last.size() + 2 * 128
+    before = memory_left()
+    _ = pieces.pop()
+    expect memory_left() - before <= allowed
+  }
 }
