@@ -1,7 +1,7 @@
 // The loans that an array has open, each with the positions that it was lent.
 
 import ./blocks { Blocks }
-import ./positions { Origin, Positions, has_no_repeats }
+import ./positions { Positions, has_no_repeats }
 
 must only panic explicitly
 
@@ -42,6 +42,7 @@ pub fn Ledger.is_searchable_within(self, comparisons: Size) -> Bool {
 }
 
 pub fn Ledger.open(edit self, positions: Positions) -> LoanNumber {
+  proved require has_no_repeats(positions.list())
   claim if (old self).is_valid() { @is_valid() }
   claim every position in positions.list() { @awaits(result, position) }
   claim every number: LoanNumber, position: Int {
@@ -65,6 +66,7 @@ pub fn too_many_loans() -> never { panic("an array has made more loans than an I
 
 // Records that some of a loan's positions are back, and closes the loan if they're its last.
 pub fn Ledger.settle(edit self, number: LoanNumber, positions: Positions) {
+  proved require has_no_repeats(positions.list())
   spec was_awaited = (old self).is_valid()
     and every position in positions.list() { (old self).awaits(number, position) }
   claim if was_awaited { @is_valid() }
@@ -86,9 +88,34 @@ pub fn Ledger.settle(edit self, number: LoanNumber, positions: Positions) {
   if loan.out_count == 0 { _ = @loans.swap_remove(number) }
 }
 
-// Records that these positions are back, each to its own loan.
-pub fn Ledger.settle_each(edit self, origins: [Origin]) {
-  for origin in origins { @settle(origin.loan, Positions.listed([origin.position])) }
+// Records that a piece's positions are back, one at a time, since they may be of several loans.
+pub fn Ledger.settle_each(edit self, loan: LoanNumber, positions: Positions) {
+  spec places = positions.list()
+  spec was_awaited = (old self).is_valid()
+    and has_no_repeats(places)
+    and every index, place in places { (old self).awaits(positions.loan_at(index, loan), place) }
+  claim if was_awaited { @is_valid() }
+  claim if was_awaited {
+    every other: LoanNumber, position: Int {
+      if (old self).awaits(other, position) and not places.has(position) {
+        @awaits(other, position)
+      }
+    }
+  }
+
+  for index in 0..positions.size() {
+    invariant if was_awaited {
+      @is_valid() and every other: LoanNumber, position: Int {
+        if (old self).awaits(other, position) and not places[..index].has(position) {
+          @awaits(other, position)
+        }
+      }
+    }
+
+    // The earlier rounds settled other positions, so this one is still out.
+    prove if was_awaited { @awaits(positions.loan_at(index, loan), places[index]) }
+    @settle(positions.loan_at(index, loan), Positions.listed([positions.at(index)]))
+  }
 }
 
 // Returns the lowest position that some blocks share with any open loan.

@@ -120,6 +120,8 @@ fn LendingArray.free_positions(self, selection: Selection) -> Positions fails Re
     selection.fits(@size()) and selection.is_listed_by(result.list(), @size())
   }
 
+  claim if succeeds { not result.is_joined() }
+
   positions = selections.resolve(selection, @size())
   if @first_out(positions) is some(position) { fail :already_out(position) }
   positions
@@ -189,9 +191,10 @@ pub fn LendingArray.give_back(edit self, take piece: Piece<T>) fails ForeignPiec
   (loan, positions, items) = piece.into_parts()
   move_in(edit @slots, positions, items)
   @out_count -= positions.size()
-  match positions.origins() {
-    some(origins) => @ledger.settle_each(origins)
-    none => @ledger.settle(loan, positions)
+  if positions.is_joined() {
+    @ledger.settle_each(loan, positions)
+  } else {
+    @ledger.settle(loan, positions)
   }
 }
 
@@ -231,10 +234,10 @@ pub spec fn LendingArray.is_valid(self) -> Bool {
   }
 }
 
-// Whether a piece is this array's, and all of its positions are out under its loan.
+// Whether a piece is this array's and has no position twice, and each is out under its loan.
 pub spec fn LendingArray.awaits(self, piece: Piece<T>) -> Bool {
-  @is_lender_of(piece) and every place in piece.places() {
-    0 <= place < @size() and @is_out(place) and @ledger.awaits(piece.loan, place)
+  @is_lender_of(piece) and piece.is_valid() and every index, place in piece.places() {
+    0 <= place < @size() and @is_out(place) and @ledger.awaits(piece.loan_at(index), place)
   }
 }
 

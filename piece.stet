@@ -4,7 +4,7 @@ import uuid { Uuid }
 import ./blocks { lists_its_runs }
 import ./grid { Area, CutRefusal, Grid }
 import ./ledger { LoanNumber }
-import ./positions { Positions }
+import ./positions { Positions, has_no_repeats }
 import ./selection as selections { Refusal, Selection }
 import ./slots { filled_positions, into_slots, move_out }
 import ./stride { Stride, lists_its_positions, lists_one_hand }
@@ -105,14 +105,19 @@ pub fn Piece.deal(take self, count: Size) -> List<Piece<T>> {
   require count >= 1
   claim result.size == count
   claim every hand, part in result { part.is_dealt_from(old self, hand, count) }
-  claim every part in result { part.indexes_in(old self).is_sorted() }
+  claim if (old self).is_valid() {
+    every part in result { part.indexes_in(old self).is_sorted() }
+  }
 
   Piece { lender, loan, positions, contents, .. } = take self
   var slots = into_slots(contents), parts = List<Piece<T>>()
   for hand in 0..count {
     invariant parts.size == hand and slots.size == positions.list().size
     invariant every earlier, part in parts { part.is_dealt_from(old self, earlier, count) }
-    invariant every part in parts { part.indexes_in(old self).is_sorted() }
+    invariant if (old self).is_valid() {
+      every part in parts { part.indexes_in(old self).is_sorted() }
+    }
+
     invariant every index, item in old @contents {
       if index % count >= hand { identical(slots[index], some(item)) }
     }
@@ -123,7 +128,7 @@ pub fn Piece.deal(take self, count: Size) -> List<Piece<T>> {
     part = Piece(lender, loan, positions.pick(indexes), move_out(edit slots, indexes))
     prove part.is_dealt_from(old self, hand, count)
     proof lists_its_positions(stride)
-    prove part.indexes_in(old self) == indexes.list()
+    prove if (old self).is_valid() { part.indexes_in(old self) == indexes.list() }
     parts.push(part)
   }
 
@@ -139,7 +144,7 @@ pub fn Piece.extract(edit self, selection: Selection) -> Piece<T> fails Refusal 
   }
 
   claim if succeeds { @is_part_of(old self) and result.is_part_of(old self) }
-  claim if succeeds {
+  claim if succeeds and (old self).is_valid() {
     every index, place in (old self).places() {
       is_selected = selection.has(index, (old self).size())
       result.places().has(place) == is_selected and @places().has(place) == not is_selected
@@ -147,7 +152,7 @@ pub fn Piece.extract(edit self, selection: Selection) -> Piece<T> fails Refusal 
   }
 
   // The new piece is in the selection's order, and the rest keep theirs.
-  claim if succeeds {
+  claim if succeeds and (old self).is_valid() {
     selection.is_listed_by(result.indexes_in(old self), (old self).size())
       and @indexes_in(old self).is_sorted()
   }
@@ -157,7 +162,7 @@ pub fn Piece.extract(edit self, selection: Selection) -> Piece<T> fails Refusal 
   extracted = Piece(@lender, @loan, @positions.pick(chosen), move_out(edit slots, chosen))
   kept = filled_positions(slots)
   self = Piece(@lender, @loan, @positions.pick(kept), move_out(edit slots, kept))
-  prove @indexes_in(old self) == kept.list()
+  prove if (old self).is_valid() { @indexes_in(old self) == kept.list() }
   extracted
 }
 
@@ -180,7 +185,7 @@ pub fn Piece.cut(edit self, row_length: Int, height: Int, width: Int) -> List<Ti
     every index in 0..layout.size { 0 <= layout.tile_of(index) < result.size }
   }
 
-  claim if succeeds {
+  claim if succeeds and (old self).is_valid() {
     every tile in result {
       every index, place in (old self).places() {
         tile.piece.places().has(place) == tile.area().covers(index, row_length)
@@ -188,7 +193,7 @@ pub fn Piece.cut(edit self, row_length: Int, height: Int, width: Int) -> List<Ti
     }
   }
 
-  claim if succeeds {
+  claim if succeeds and (old self).is_valid() {
     every tile in result { tile.piece.indexes_in(old self).is_sorted() }
   }
 
@@ -202,7 +207,10 @@ pub fn Piece.cut(edit self, row_length: Int, height: Int, width: Int) -> List<Ti
   for number in 0..grid.tile_count() {
     invariant tiles.size == number and slots.size == positions.list().size
     invariant every earlier, tile in tiles { tile.is_cut_from(old self, grid, earlier) }
-    invariant every tile in tiles { tile.piece.indexes_in(old self).is_sorted() }
+    invariant if (old self).is_valid() {
+      every tile in tiles { tile.piece.indexes_in(old self).is_sorted() }
+    }
+
     invariant every index, item in old @contents {
       if grid.tile_of(index) >= number { identical(slots[index], some(item)) }
     }
@@ -211,7 +219,7 @@ pub fn Piece.cut(edit self, row_length: Int, height: Int, width: Int) -> List<Ti
     proof lists_its_runs(blocks)
     indexes = Positions.blocked(blocks)
     piece = Piece(lender, loan, positions.pick(indexes), move_out(edit slots, indexes))
-    prove piece.indexes_in(old self) == indexes.list()
+    prove if (old self).is_valid() { piece.indexes_in(old self) == indexes.list() }
     tiles.push(Tile {
       piece,
       row: area.row,
@@ -227,6 +235,27 @@ pub fn Piece.cut(edit self, row_length: Int, height: Int, width: Int) -> List<Ti
 // Moves the other piece's items to the end of this one. Each keeps its position, and the pieces can
 // be of different loans, as long as one array lent both.
 pub fn Piece.join(edit self, take other: Piece<T>) fails ForeignPiece<T> {
+  spec first_size = (old self).size()
+  claim succeeds == (old other.lender == old @lender)
+  claim if fails refused {
+    identical(self, old self) and identical(refused.piece, old other)
+  }
+
+  claim @lender == old @lender
+  claim if succeeds {
+    @places() == (old self).places() + (old other).places()
+      and identical(@contents[..first_size], old @contents)
+      and identical(@contents[first_size..], old other.contents)
+  }
+
+  // Each position is still out under the loan that it came from.
+  claim if succeeds {
+    (every index in 0..first_size { @loan_at(index) == (old self).loan_at(index) })
+      and every index in 0..(old other).size() {
+        @loan_at(first_size + index) == (old other).loan_at(index)
+      }
+  }
+
   if other.lender != @lender { fail ForeignPiece { piece: other } }
   (loan, positions, items) = other.into_parts()
 
@@ -242,6 +271,17 @@ pub fn Piece.join(edit self, take other: Piece<T>) fails ForeignPiece<T> {
 // The position of each item, in order.
 pub spec fn Piece.places(self) -> [Int] { @positions.list() }
 
+// The loan that the item at an index came from.
+pub spec fn Piece.loan_at(self, index: Int) -> LoanNumber {
+  require 0 <= index < @size()
+
+  @positions.loan_at(index, @loan)
+}
+
+// Whether a piece has no position twice. `join` can't see that two pieces are apart, so this isn't
+// a claim of the type, but proved.stet shows it of every piece that an array has out.
+pub spec fn Piece.is_valid(self) -> Bool { has_no_repeats(@places()) }
+
 // The index that each of this piece's positions has in the whole, or -1 if it isn't there.
 pub spec fn Piece.indexes_in(self, whole: Piece<T>) -> [Int] {
   @places().map(place => whole.places().find(place) else -1)
@@ -252,14 +292,18 @@ pub spec fn Piece.is_apart_from(self, other: Piece<T>) -> Bool {
   every place in @places() { not other.places().has(place) }
 }
 
-// Whether this piece is of the same loan as the whole, and has only items of the whole, each with
-// the position that it had there.
+// Whether this piece has only items of the whole, each with the position and the loan that it had
+// there, and has no position twice unless the whole does.
 pub spec fn Piece.is_part_of(self, whole: Piece<T>) -> Bool {
-  @lender == whole.lender and @loan == whole.loan and every index, place in @places() {
-    any whole_index, whole_place in whole.places() {
-      whole_place == place and identical(whole.contents[whole_index], @contents[index])
+  @lender == whole.lender
+    and (@is_valid() or not whole.is_valid())
+    and every index, place in @places() {
+      any whole_index, whole_place in whole.places() {
+        whole_place == place
+          and whole.loan_at(whole_index) == @loan_at(index)
+          and identical(whole.contents[whole_index], @contents[index])
+      }
     }
-  }
 }
 
 // Whether this piece has just the items that one of `count` hands is dealt from the whole.
@@ -267,7 +311,9 @@ pub spec fn Piece.is_dealt_from(self, whole: Piece<T>, hand: Int, count: Int) ->
   require count >= 1
 
   @is_part_of(whole)
-    and every index, place in whole.places() { @places().has(place) == (index % count == hand) }
+    and if whole.is_valid() {
+      every index, place in whole.places() { @places().has(place) == (index % count == hand) }
+    }
 }
 
 spec fn Tile.area(self) -> Area {
@@ -281,7 +327,9 @@ spec fn Tile.is_cut_from(self, whole: Piece<T>, grid: Grid, number: Int) -> Bool
   grid.is_laid_at(number, @area())
     and @piece.size() == @height * @width
     and @piece.is_part_of(whole)
-    and every index, place in whole.places() {
-      @piece.places().has(place) == (grid.tile_of(index) == number)
+    and if whole.is_valid() {
+      every index, place in whole.places() {
+        @piece.places().has(place) == (grid.tile_of(index) == number)
+      }
     }
 }

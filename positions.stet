@@ -6,9 +6,10 @@ import ./stride { Stride }
 
 must only panic explicitly
 
-// Positions in some order, with none twice. Only a list takes room for each of them.
+// Positions in some order, with none twice. For joined ones, that rests on no two pieces having the
+// same position, which proved.stet shows. Only those, and a list, take room for each position.
 pub type Positions { form: Form }
-  claim has_no_repeats(@form.list())
+  claim @form is :joined(_) or has_no_repeats(@form.list())
   claim every position in @form.list() { 0 <= position <= 1 << 56 }
 
 // Joined positions can be of several loans. Those are kept here, and not in a field of the piece,
@@ -16,7 +17,7 @@ pub type Positions { form: Form }
 type Form = strided(Stride) | blocked(Blocks) | listed(List<Size>) | joined(List<Origin>)
 
 // A position, and the loan that it's out under.
-pub data Origin { position: Size, loan: LoanNumber }
+type Origin { position: Size, loan: LoanNumber }
 
 pub fn Positions.strided(stride: Stride) -> Positions {
   claim result.list() == stride.list() and result.stride() == stride
@@ -64,8 +65,12 @@ pub fn Positions.at(self, index: Int) -> Size {
 // Returns the positions that are at these indexes.
 pub fn Positions.pick(self, indexes: Positions) -> Positions {
   proved require every index in indexes.list() { index < @list().size }
+  proved require has_no_repeats(indexes.list())
   claim result.list().size == indexes.list().size
   claim every i, index in indexes.list() { result.list()[i] == @list()[index] }
+  claim every loan: LoanNumber {
+    every i, index in indexes.list() { result.loan_at(i, loan) == @loan_at(index, loan) }
+  }
 
   if @stride() is some(stride) and indexes.stride() is some(spaced) {
     return Positions.strided(stride.pick(spaced))
@@ -87,6 +92,12 @@ pub fn Positions.pick(self, indexes: Positions) -> Positions {
 pub fn Positions.split_off(edit self, index: Size) -> Positions {
   require index <= @size()
   claim @list() == (old self).list()[..index] and result.list() == (old self).list()[index..]
+  claim every loan: LoanNumber {
+    (every i in 0..index { @loan_at(i, loan) == (old self).loan_at(i, loan) })
+      and every i in 0..result.list().size {
+        result.loan_at(i, loan) == (old self).loan_at(index + i, loan)
+      }
+  }
 
   match edit @form {
     :strided(stride) => {
@@ -114,6 +125,13 @@ pub fn Positions.join(
   other_loan: LoanNumber,
   room: Size,
 ) {
+  spec first_size = (old self).list().size
+  claim @list() == (old self).list() + other.list()
+  claim every i in 0..first_size { @loan_at(i, loan) == (old self).loan_at(i, loan) }
+  claim every i in 0..other.list().size {
+    @loan_at(first_size + i, loan) == other.loan_at(i, other_loan)
+  }
+
   if @form is not :joined(_) {
     var origins = List<Origin>()
     origins.reserve_exact(room)
@@ -127,13 +145,20 @@ pub fn Positions.join(
 }
 
 fn Positions.push_origins(self, loan: LoanNumber, edit origins: List<Origin>) {
+  claim origins.size == old origins.size + @list().size
+    and origins[..old origins.size] == old origins
+  claim every i, position in @list() {
+    origin = origins[old origins.size + i]
+    origin.position == position and origin.loan == @loan_at(i, loan)
+  }
+
   if @form is :joined(own) { return origins.extend(own) }
   for index in 0..@size() { origins.push(Origin { position: @at(index), loan }) }
 }
 
 // Frees the room of any positions that have been split off.
 pub fn Positions.shrink_to_fit(edit self) {
-  claim @list() == (old self).list()
+  claim identical(self, old self)
 
   if edit @form is :listed(list) { list.shrink_to_fit() }
   if edit @form is :joined(origins) { origins.shrink_to_fit() }
@@ -181,9 +206,13 @@ pub fn Positions.blocks(self) -> Blocks? {
   }
 }
 
-// Returns each position with its loan, if they're joined.
-pub fn Positions.origins(self) -> [Origin]? {
-  if @form is :joined(origins) { origins[..] } else { none }
+pub fn Positions.is_joined(self) -> Bool { @form is :joined(_) }
+
+// Returns the loan that the position at an index is out under, in a piece that has this loan.
+pub fn Positions.loan_at(self, index: Int, loan: LoanNumber) -> LoanNumber {
+  require 0 <= index < @size()
+
+  if @form is :joined(origins) { origins[index].loan } else { loan }
 }
 
 pub spec fn Positions.list(self) -> [Int] { @form.list() }

@@ -11,6 +11,8 @@ pub type Circulation { array: LendingArray<Int>, pieces: List<Piece<Int>>, lates
   claim every j, later in @pieces {
     every i in 0..j { @pieces[i].is_apart_from(later) }
   }
+  // Nor is one twice in a piece.
+  claim every piece in @pieces { piece.is_valid() }
   // A position is out exactly when a piece has it.
   claim @array.is_valid() and every piece in @pieces { @array.awaits(piece) }
   claim every position in 0..@array.size() {
@@ -145,6 +147,38 @@ fn pieces_of(take tiles: List<Tile<Int>>) -> List<Piece<Int>> {
   var pieces = List<Piece<Int>>()
   for tile in take tiles { pieces.push(tile.piece) }
   pieces
+}
+
+// Any two of an array's pieces can be joined. `first` is counted once `second` has been removed.
+pub fn Circulation.join(edit self, first: Size, second: Size) {
+  require second < @pieces.size, first < @pieces.size - 1
+  claim never panics
+  claim terminates
+  claim succeeds
+
+  other = @pieces.remove(second)
+  @pieces[first].join(other)
+}
+
+// A piece of another array is never joined, even if either is empty. It comes back as it was, and
+// nothing else changes. This returns whether it was joined.
+pub fn Circulation.join_foreign(
+  edit self,
+  first: Size,
+  edit stranger: Circulation,
+  second: Size,
+) -> Bool {
+  require first < @pieces.size, second < stranger.pieces.size, stranger.array.id != @array.id
+  claim never panics
+  claim terminates
+  claim not result and identical(self, old self) and identical(stranger, old stranger)
+
+  @pieces[first].join(stranger.pieces.remove(second)) catch refused {
+    stranger.pieces.insert(second, refused.piece)
+    return false
+  }
+
+  true
 }
 
 // A write to a piece's item is a write to that item's position, and to no other. Any edit through

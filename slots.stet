@@ -20,7 +20,7 @@ pub fn filled_positions<T: Owned>(slots: [T?]) -> Positions {
     result.list().has(position) == (0 <= position < slots.size and slots[position] is not none)
   }
 
-  claim result.list().is_sorted()
+  claim result.list().is_sorted() and not result.is_joined()
 
   var filled = List<Size>()
   for position, slot in slots {

@@ -54,6 +54,11 @@ allow 'for tile in take piece.cut(1, 1, 1) { array.give_back(tile.piece) }'
 refuse unmet-trait '_ = copy piece.cut(1, 1, 1)'
 refuse use-after-move 'for t in take piece.cut(1, 1, 1) { _ = t.piece.deal(1); _ = t.piece.deal(1) }'
 
+# A piece that's joined onto another is used up, so it can't be joined onto itself.
+allow 'piece.join(foreign) catch e { other.give_back(e.piece) }'
+refuse use-after-move 'piece.join(foreign); other.give_back(foreign)'
+refuse use-after-move 'piece.join(piece)'
+
 # A copy of an array would accept the original's pieces, and lend the same positions.
 allow 'var moved = array; moved.give_back(piece); _ = moved.recover()'
 refuse use-after-move 'var twin = array; twin.give_back(piece); _ = array.size()'
