@@ -113,7 +113,11 @@ pub fn Piece.deal(take self, count: Size) -> List<Piece<T>> {
   var slots = into_slots(contents), parts = List<Piece<T>>()
   for hand in 0..count {
     invariant parts.size == hand and slots.size == positions.list().size
+
+    // Each hand so far has just its own items.
     invariant every earlier, part in parts { part.is_dealt_from(old self, earlier, count) }
+
+    // They're in the order that they had in the whole.
     invariant if (old self).is_valid() {
       every part in parts { part.indexes_in(old self).is_sorted() }
     }
