@@ -1,5 +1,5 @@
 # lending
-An array that moves a range, every nth item, blocks, a tile or a list of positions out as a piece that a worker owns. It refuses loans that overlap, and puts each piece back where it belongs. Pieces can be divided further, and returned in any order. Items are moved and never copied, so they can be of any type that holds no borrows.
+An array that moves a range, every nth item, blocks, a tile or a list of positions out as a piece that a worker owns. It refuses loans that overlap, and puts each piece back where it belongs. Pieces can be divided further, joined, and returned in any order. Items are moved and never copied, so they can be of any type that holds no borrows.
 
 ```stet
 import local/lending { LendingArray, Selection }
@@ -91,31 +91,34 @@ fn main() {
 | `deal(count)` | Deals all the items into that many pieces, like cards. |
 | `extract(selection)` | Moves the selected items into a new piece, or fails with a Refusal. |
 | `cut(row_length, height, width)` | Moves all the items into Tiles, left to right and then top to bottom, and leaves the piece empty. Those at the right and bottom edges are smaller where they have to be. A Tile has a `piece`, its first `row` and `column`, and its `height` and `width`. It fails with a CutRefusal, and the piece is as it was: `:bad_row_length(n)`, `:bad_height(n)` or `:bad_width(n)` for a number below 1, or `:short_row(items_left_over)`. |
+| `join(other)` | Moves the other piece's items to the end of this one, and uses that piece up. Every item keeps its position, so nothing is sorted. The pieces can be of different loans, and either can be empty. If different arrays lent them, it fails with a ForeignPiece, whose `piece` is `other` again, and this piece is as it was. |
 
 A piece is divided by its own indexes, which start at 0, and not by the array's positions, so the "position" that a refused `extract` names is an index too, and a Tile's `row` and `column` are counted in the piece that was cut. Neither a piece nor an array can be copied, so giving a piece back twice doesn't compile. If you drop a piece, its positions stay out, and the array can't be recovered.
 
 ## Cost
-Lending and giving back take time in proportion to the piece, and `deal`, `extract` and `cut` to the piece that's divided. `split_off` takes it in proportion to the new piece, on average, so cut many chunks from the end and not from the front. A piece keeps room for at most twice its items. A refused `recover` searches the array, so to see whether everything is back, test `out_count == 0`.
+Lending and giving back take time in proportion to the piece, and `deal`, `extract` and `cut` to the piece that's divided. `split_off` takes it in proportion to the new piece, on average, so cut many chunks from the end and not from the front. `join` takes it in proportion to the piece that's joined on, on average, apart from listing the first piece's positions once. So gathering many pieces takes time in proportion to all their items if you join each onto the first, and not the growing piece onto each. A piece keeps room for at most twice its items. A refused `recover` searches the array, so to see whether everything is back, test `out_count == 0`.
 
-A loan of a range, a stride, blocks or a tile takes the same room for its positions however many it has, and so does a tile that's cut from a range. Other tiles that are cut, and parts that are divided from blocks or a tile, may take 8 bytes for each position. So to cut a whole picture, lend it as a range.
+A loan of a range, a stride, blocks or a tile takes the same room for its positions however many it has, and so does a tile that's cut from a range. Other tiles that are cut, and parts that are divided from blocks or a tile, may take 8 bytes for each position. So to cut a whole picture, lend it as a range. A joined piece, and any part of one, takes 16 bytes for each position.
 
 A range, a stride, blocks or a tile is compared by arithmetic with each of those that's out, and with each position of a list that's out, so finding a clash doesn't depend on how many runs they have, or how wide those are. The array searches a selection's positions for a clash only if it's a list, if it has fewer of them than those comparisons, or if it meets a part that's back of a loan that's still open.
 
 ## What's proved
-proved.stet has these for an array and all of its pieces, through any series of loans, divisions, cuts, returns and writes through `items()` or `get`:
-- No position is in two pieces at once.
+proved.stet has these for an array and all of its pieces, through any series of loans, divisions, cuts, joins, returns and writes through `items()` or `get`:
+- No position is in two pieces at once, or twice in one.
 - A selection that's well formed and inside the array is lent unless a piece has one of its positions. A clash names the first such position in the selection's order, and is only reported if the selection has no fault of its own.
 - Each position has the item that was last written to it, or else the one that it started with, whether it's in the array or in a piece. `get` reaches an item exactly when no piece has its position.
 - An array accepts its own pieces at any time. An array with another id never does: it hands the piece back as it was, and neither array changes.
+- Any two of an array's pieces can be joined. A piece of an array with another id is never joined onto one: it's handed back as it was, and nothing else changes.
 - The array is recovered exactly when no piece has an item, and then has every item in its place.
 - Each of these steps comes to an end. None of them panics, if its indexes and counts are in range, and nor do `new` and `refusal`. A selection or a cut may have any numbers at all. That leaves out running out of memory or stack, and making more loans than an Int can count.
 
-These are proved of single calls:
+These are proved of single calls. Those about dividing and cutting suppose that the piece has no position twice, which is shown above.
 - `Selection.range`, `every_nth`, `blocks`, `tile` and `positions` select the positions that the table above says.
 - The arithmetic finds the lowest position that any two ranges, strides, blocks or tiles share, whenever there is one.
 - A loan has just the selected items, in order. Whatever a piece holds when it's given back goes to its positions, and no other item changes.
 - Each way of dividing gives each part just the items that it should have. They keep their order, except that an extracted piece is in its selection's order.
 - A piece is cut exactly when the three numbers are at least 1 and it's a whole number of rows. The tiles have the order, places and sizes that the table says, and each item is in exactly one, the one that covers its row and column.
+- A joined piece has exactly the first's items and then the second's, each with the position that it had. Two pieces are joined exactly when they carry the same array's id.
 - A refused call changes nothing, gives a reason that's true, and hands back the piece or array that it was given. `:out_of_bounds` and `:repeated` name the selection's first position that's at fault, a tile's refusal names its lowest such column or row, and StillOut names the lowest position that's out.
 - A piece is accepted exactly when it carries the array's id.
 
@@ -124,6 +127,6 @@ Where the proofs stop:
 - They suppose that two arrays have different ids, which is a matter of chance. A test shows that each of an id's 122 random bits counts. But two arrays that are made under providers of `Random` with the same seed accept each other's pieces, and then mix up their items or panic. So in a test, make them all under one fake. To keep a program from providing its own, put `nobody may use Random.implement` below `limits` in its package.stet.
 - They suppose that a user can't copy a piece or an array, make a piece, or change the fields of either. The compiler enforces that, and test/misuse.sh tests that it rejects such programs in a project that has added the package.
 
-Only tested, mostly against a plain model: the defaults of `every_nth` and `blocks`, the messages, that a clash is found without visiting a selection's positions, how long a cut takes, how much memory a piece keeps, and use from several tasks or threads.
+Only tested, mostly against a plain model: the defaults of `every_nth` and `blocks`, the messages, that a clash is found without visiting a selection's positions, how long a cut or a join takes, how much memory a piece keeps, and use from several tasks or threads.
 
 Checked at run time: an index that's outside a piece, or dealing into no pieces, panics.
