@@ -110,9 +110,9 @@ proved.stet has these for an array and all of its pieces, through any series of 
 - An array accepts its own pieces at any time. An array with another id never does: it hands the piece back as it was, and neither array changes.
 - Any two of an array's pieces can be joined. A piece of an array with another id is never joined onto one: it's handed back as it was, and nothing else changes.
 - The array is recovered exactly when no piece has an item, and then has every item in its place.
-- Each of these steps comes to an end. None of them panics, if its indexes and counts are in range, and nor do `new` and `refusal`. A selection or a cut may have any numbers at all. That leaves out running out of memory or stack, and making more loans than an Int can count.
+- Each of these steps comes to an end. None of them panics, and nor do `new` and `refusal`, as long as an index is inside its piece and `deal` is asked for at least one piece. A selection or a cut may have any numbers at all. This doesn't cover running out of memory or stack, or making more loans than an Int can count.
 
-These are proved of single calls. Those about dividing and cutting suppose that the piece has no position twice, which is shown above.
+These are proved of each call:
 - `Selection.range`, `every_nth`, `blocks`, `tile` and `positions` select the positions that the table above says.
 - The arithmetic finds the lowest position that any two ranges, strides, blocks or tiles share, whenever there is one.
 - A loan has just the selected items, in order. Whatever a piece holds when it's given back goes to its positions, and no other item changes.
@@ -123,6 +123,7 @@ These are proved of single calls. Those about dividing and cutting suppose that 
 - A piece is accepted exactly when it carries the array's id.
 
 Where the proofs stop:
+- They suppose that no piece is dropped. A dropped piece still counts as having its positions, so they can't be lent again, and the array can't be recovered. Nothing stops you from dropping one, such as the piece that a refused `join` or `give_back` hands back.
 - They're checked for items of Int. Items of Text, optional items and items that can't be copied are tested.
 - They suppose that two arrays have different ids, which is a matter of chance. A test shows that each of an id's 122 random bits counts. But two arrays that are made under providers of `Random` with the same seed accept each other's pieces, and then mix up their items or panic. So in a test, make them all under one fake. To keep a program from providing its own, put `nobody may use Random.implement` below `limits` in its package.stet.
 - They suppose that a user can't copy a piece or an array, make a piece, or change the fields of either. The compiler enforces that, and test/misuse.sh tests that it rejects such programs in a project that has added the package.
