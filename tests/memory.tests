@@ -24,6 +24,20 @@ test "chunks that are cut from the front of a piece don't each keep room for the
   })
 }
 
+test "keeping one item of each list that's lent doesn't keep room for the rest" {
+  tasks.isolated(limits, () => {
+    var array = LendingArray(List.filled(size, 0)), kept = List<Piece<Int>>()
+    for round in 0..32 {
+      var piece = array.lend(Selection.positions(List.filled_by(size - round, n => n)))
+      kept.push(piece.split_off(piece.size() - 1))
+      array.give_back(piece) catch _ { never }
+    }
+
+    expect array.refusal(Selection.range(0, size - 31)) == :already_out(size - 32)
+    expect array.refusal(Selection.range(0, size - 32)) is none
+  })
+}
+
 test "a loan of blocks or a tile, and a tile cut from a range, take no room for each position" {
   tasks.isolated(limits, () => {
     var array = LendingArray(List.filled(size, 0))
