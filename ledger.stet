@@ -145,6 +145,12 @@ pub spec fn Ledger.is_valid(self) -> Bool {
   every _, loan in @loans { loan.out_count == loan.out.size() }
 }
 
+// How many positions the ledger lists, for all of its loans together.
+pub spec fn Ledger.listed_count(self) -> Int {
+  @loans.values()
+    .sum(loan => if loan.positions.blocks() is none { loan.positions.size() } else { 0 })
+}
+
 // Whether a position is out under this loan.
 pub spec fn Ledger.awaits(self, number: LoanNumber, position: Int) -> Bool {
   @loans.get(number) is some(loan) and loan.out.has(position)

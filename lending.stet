@@ -234,6 +234,9 @@ pub spec fn LendingArray.is_valid(self) -> Bool {
   }
 }
 
+// How many positions the array lists, to know what's out.
+pub spec fn LendingArray.listed_count(self) -> Int { @ledger.listed_count() }
+
 // Whether a piece is this array's and has no position twice, and each is out under its loan.
 pub spec fn LendingArray.awaits(self, piece: Piece<T>) -> Bool {
   @is_lender_of(piece) and piece.is_valid() and every index, place in piece.places() {

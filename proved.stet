@@ -20,6 +20,8 @@ pub type Circulation { array: LendingArray<Int>, pieces: List<Piece<Int>>, lates
       any piece in @pieces { piece.places().has(position) }
     }
   }
+  // What the array lists is in proportion to what's out, however much has come back.
+  claim @array.listed_count() <= 3 * @array.out_count
   // Each item is at its own position, whether that's in the array or in a piece.
   claim @latest.size == @array.size()
   claim every position, item in @latest { @array.is_out(position) or @array.get(position) == item }

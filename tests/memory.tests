@@ -147,3 +147,85 @@ fn expect_room_for_twice(take pieces: List<Piece<Int>>, bytes_each: Int) {
     expect memory_left() - before <= allowed
   }
 }
+
+type Shape = range | stride | blocks | tile | list(Few)
+type FewDivisions = List<(u8, Division)> where it.size <= 3
+
+// A round lends much of the array, divides that, keeps one item and gives back the rest. Those can
+// be joined first, and each part that's back can be lent again until the round ends.
+data Round {
+  shape: Shape,
+  divisions: FewDivisions,
+  joins: u8,
+  keeps_from: u8,
+  gathers: Bool,
+  lends_again: Bool,
+}
+
+// Returns the item that's kept. Every shape is inside the 256 positions from `start`.
+fn play(edit array: LendingArray<Int>, round: Round, start: Int) -> Piece<Int> {
+  end = start + 256
+  var pieces: List<Piece<Int>> = [
+    array.lend(match round.shape {
+      :range => Selection.range(start, end)
+      :stride => Selection.every_nth(2, start, end)
+      :blocks => Selection.blocks(3, 4, start, end)
+      :tile => Selection.tile(16, (start / 16, end / 16), (1, 16))
+      :list(step) => Selection.positions(List.filled_by(256, n => start + n * (2 * step - 1) % 256))
+    }) catch _ {
+      never
+    },
+  ]
+  for (pick, division) in round.divisions {
+    divide(edit pieces, Int(pick) % pieces.size, division) catch _ { never }
+  }
+
+  pieces.retain(piece => piece.size() > 0)
+  for _ in 0..Int(round.joins) % pieces.size {
+    last = pieces.remove(pieces.size - 1)
+    pieces[0].join(last) catch _ { never }
+  }
+
+  edit giver = pieces[Int(round.keeps_from) % pieces.size]
+  kept = giver.split_off(giver.size() - 1)
+  var again = List<Piece<Int>>()
+  for piece in take pieces {
+    places = List.filled_by(piece.size(), index => Int(piece.position(index)))
+    array.give_back(piece) catch _ { never }
+    if round.lends_again {
+      again.push(array.lend(Selection.positions(places)) catch _ { never })
+    }
+  }
+
+  for piece in take again {
+    array.give_back(piece) catch _ { never }
+  }
+
+  kept
+}
+
+test "however loans are made, divided, joined and returned, what's back takes no room" (
+  round: Round,
+) {
+  tasks.isolated(limits, () => {
+    var array = LendingArray(List.filled(size, 0)), kept = List<Piece<Int>>()
+    kept.reserve_exact(16)
+
+    // The first round lets the array make room for as many loans as a round has open at once.
+    fresh = memory_left()
+    kept.push(play(edit array, round, 0))
+    before = memory_left()
+    for start in 256..size by 256 {
+      item = play(edit array, round, start)
+      if round.gathers {
+        kept[0].join(item) catch _ { never }
+      } else {
+        kept.push(item)
+      }
+    }
+
+    // Each item has a piece and a loan to itself. A round's list would take 2,048 bytes.
+    expect array.out_count == 16
+    expect before - memory_left() <= fresh - before + 512 * array.out_count
+  })
+}
