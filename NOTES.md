@@ -14,6 +14,7 @@
 8. Blocks and tiles select exactly the positions that README.md gives, and are lent exactly when they have no fault and none of those is out. No numbers make either panic.
 9. Cutting puts each of a piece's items in exactly one tile, the one that covers its row and column.
 10. A joined piece has exactly the first's items and then the second's, each with the position that it had. None is lost or copied.
+11. The room that an array and its pieces take doesn't grow with how many positions have been lent and have come back.
 
 ## Other rules
 - A selection is checked for its own faults before it's checked for clashes.

@@ -8,11 +8,19 @@ must only panic explicitly
 // Names a loan. Every part of a divided piece has the number of the loan that it came from.
 pub type LoanNumber = Int
 
-// A loan stays open until all of its positions are back. They aren't removed as parts return, so a
-// position that a loan has may be out, and one that no loan has isn't.
+// A loan stays open until all of its positions are back. They aren't removed as each part returns,
+// so a position that a loan has may be out, and one that no loan has isn't.
 type Loan { positions: Positions, out_count: Size, out: ProofOnly<SpecSet<Int>> }
 
-pub type Ledger { loans: Map<LoanNumber, Loan>, next_number: LoanNumber }
+pub type Ledger {
+  loans: Map<LoanNumber, Loan>,
+
+  // The positions that a listed loan still has, though they're back. The array's slots can't say
+  // which those are, since they may have been lent again. They're kept here, and not in a field of
+  // the loan, so that they take no room in other loans.
+  returned: Map<LoanNumber, List<Size>>,
+  next_number: LoanNumber,
+}
   claim every number, loan in @loans { number < @next_number and loan.out_count > 0 }
   claim every _, loan in @loans {
     every position: Int {
@@ -23,7 +31,7 @@ pub type Ledger { loans: Map<LoanNumber, Loan>, next_number: LoanNumber }
 pub fn Ledger.new() -> Ledger {
   claim result.is_valid()
 
-  Ledger { loans: Map(), next_number: 0 }
+  Ledger { loans: Map(), returned: Map(), next_number: 0 }
 }
 
 pub fn Ledger.loan_count(self) -> Size { @loans.size }
@@ -85,7 +93,19 @@ pub fn Ledger.settle(edit self, number: LoanNumber, positions: Positions) {
   prove if was_awaited { loan.out_count >= positions.list().size }
   loan.out_count = Size.of(loan.out_count - positions.size()) else panic("a position returns once")
   loan.out = proof_only(loan.out.difference(SpecSet.of(positions.list())))
-  if loan.out_count == 0 { _ = @loans.swap_remove(number) }
+  if loan.out_count == 0 {
+    _ = @returned.swap_remove(number)
+    _ = @loans.swap_remove(number)
+  } else if loan.positions.blocks() is none {
+    edit returned = @returned.get_or_insert(number, [])
+    for index in 0..positions.size() { returned.push(positions.at(index)) }
+
+    // Trimming visits the whole list, so it waits until most of that is back.
+    if returned.size > loan.out_count {
+      loan.positions = loan.positions.without(returned)
+      _ = @returned.swap_remove(number)
+    }
+  }
 }
 
 // Records that a piece's positions are back, one at a time, since they may be of several loans.
@@ -147,8 +167,11 @@ pub spec fn Ledger.is_valid(self) -> Bool {
 
 // How many positions the ledger lists, for all of its loans together.
 pub spec fn Ledger.listed_count(self) -> Int {
-  @loans.values()
-    .sum(loan => if loan.positions.blocks() is none { loan.positions.size() } else { 0 })
+  @loans.values().sum(loan => loan.listed_count()) + @returned.values().sum(list => list.size)
+}
+
+spec fn Loan.listed_count(self) -> Int {
+  if @positions.blocks() is none { @positions.size() } else { 0 }
 }
 
 // Whether a position is out under this loan.

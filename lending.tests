@@ -236,6 +236,20 @@ test "loans that come and go leave nothing in the ledger" {
   expect array.ledger.loan_count() == 1
 }
 
+test "a list that's mostly back still holds just its own positions, if others were lent again" {
+  var array = tens(1000)
+  var piece = array.lend(Selection.positions([900, 7, 500, 3, 800]))
+  array.give_back(piece.split_off(3))
+  again = array.lend(Selection.positions([800]))
+  array.give_back(piece.split_off(2))
+  expect array.refusal(Selection.range(8, 1000)) == :already_out(800)
+  array.give_back(again)
+  expect array.free_prefix(selections.resolve(Selection.range(8, 1000), 1000)) == 892
+  expect array.refusal(Selection.range(0, 1000)) == :already_out(7)
+  array.give_back(piece)
+  expect array.ledger.loan_count() == 0
+}
+
 // A loan that stayed open would give no wrong answer, but it would slow down every later one.
 test "a joined piece closes each of its loans, as the last of that loan's positions comes back" {
   var array = tens(9)

@@ -116,6 +116,19 @@ pub fn Positions.split_off(edit self, index: Size) -> Positions {
   }
 }
 
+// Returns these positions apart from some, as a list with no spare room.
+pub fn Positions.without(self, removed: [Size]) -> Positions {
+  unwanted = Set.of(removed)
+  var kept = List<Size>()
+  for index in 0..@size() {
+    position = @at(index)
+    if not unwanted.has(position) { kept.push(position) }
+  }
+
+  kept.shrink_to_fit()
+  Positions.listed(kept)
+}
+
 // Adds the other positions after these, in a list that has room for `room` in all. Each side comes
 // with the loan that it's of, unless it's joined already.
 pub fn Positions.join(

@@ -165,17 +165,16 @@ data Round {
 // Returns the item that's kept. Every shape is inside the 256 positions from `start`.
 fn play(edit array: LendingArray<Int>, round: Round, start: Int) -> Piece<Int> {
   end = start + 256
-  var pieces: List<Piece<Int>> = [
-    array.lend(match round.shape {
-      :range => Selection.range(start, end)
-      :stride => Selection.every_nth(2, start, end)
-      :blocks => Selection.blocks(3, 4, start, end)
-      :tile => Selection.tile(16, (start / 16, end / 16), (1, 16))
-      :list(step) => Selection.positions(List.filled_by(256, n => start + n * (2 * step - 1) % 256))
-    }) catch _ {
-      never
-    },
-  ]
+  selection = match round.shape {
+    :range => Selection.range(start, end)
+    :stride => Selection.every_nth(2, start, end)
+    :blocks => Selection.blocks(3, 4, start, end)
+    :tile => Selection.tile(16, (start / 16, end / 16), (1, 16))
+    :list(step) => Selection.positions(List.filled_by(256, n => start + n * (2 * step - 1) % 256))
+  }
+
+  whole = array.lend(selection) catch _ { never }
+  var pieces: List<Piece<Int>> = [whole]
   for (pick, division) in round.divisions {
     divide(edit pieces, Int(pick) % pieces.size, division) catch _ { never }
   }
