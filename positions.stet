@@ -118,11 +118,26 @@ pub fn Positions.split_off(edit self, index: Size) -> Positions {
 
 // Returns these positions apart from some, as a list with no spare room.
 pub fn Positions.without(self, removed: [Size]) -> Positions {
-  unwanted = Set.of(removed)
+  // A flag for each position in between is much quicker than a Set, unless they're far apart.
+  if removed.min() is some(lowest) and removed.max() is some(highest) {
+    if highest - lowest < 32 * removed.size {
+      var is_removed = List.filled(highest - lowest + 1, false)
+      for position in removed { is_removed[position - lowest] = true }
+      return @filter(
+        position => not (lowest <= position <= highest and is_removed[position - lowest])
+      )
+    }
+  }
+
+  scattered = Set.of(removed)
+  @filter(position => not scattered.has(position))
+}
+
+fn Positions.filter(self, is_kept: pure fn(Size) -> Bool) -> Positions {
   var kept = List<Size>()
   for index in 0..@size() {
     position = @at(index)
-    if not unwanted.has(position) { kept.push(position) }
+    if is_kept(position) { kept.push(position) }
   }
 
   kept.shrink_to_fit()
