@@ -15,6 +15,7 @@
 9. Cutting puts each of a piece's items in exactly one tile, the one that covers its row and column.
 10. A joined piece has exactly the first's items and then the second's, each with the position that it had. None is lost or copied.
 11. The room that an array and its pieces take doesn't grow with how many positions have been lent and have come back.
+12. A clash among a selection's first few positions is refused quickly, however many loans or listed positions are out.
 
 ## Other rules
 - A selection is checked for its own faults before it's checked for clashes.

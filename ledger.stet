@@ -20,6 +20,9 @@ pub type Ledger {
   // the loan, so that they take no room in other loans.
   returned: Map<LoanNumber, List<Size>>,
   next_number: LoanNumber,
+
+  // How many comparisons `first_shared` makes.
+  pub readonly comparison_count: Int,
 }
   claim every number, loan in @loans { number < @next_number and loan.out_count > 0 }
   claim every _, loan in @loans {
@@ -31,23 +34,10 @@ pub type Ledger {
 pub fn Ledger.new() -> Ledger {
   claim result.is_valid()
 
-  Ledger { loans: Map(), returned: Map(), next_number: 0 }
+  Ledger { loans: Map(), returned: Map(), next_number: 0, comparison_count: 0 }
 }
 
 pub fn Ledger.loan_count(self) -> Size { @loans.size }
-
-// Whether `first_shared` would make at most this many comparisons. It makes one for each position
-// of a list, and one for each other loan.
-pub fn Ledger.is_searchable_within(self, comparisons: Size) -> Bool {
-  if comparisons < @loan_count() { return false }
-  var left = comparisons
-  for _, loan in @loans {
-    needed = if loan.positions.blocks() is none { loan.positions.size() } else { 1 }
-    left = Size.of(left - needed) else return false
-  }
-
-  true
-}
 
 pub fn Ledger.open(edit self, positions: Positions) -> LoanNumber {
   proved require has_no_repeats(positions.list())
@@ -60,6 +50,7 @@ pub fn Ledger.open(edit self, positions: Positions) -> LoanNumber {
   number = @next_number
   @next_number = number.checked_add(1) else too_many_loans()
   if positions.size() == 0 { return number }
+  @comparison_count += positions.comparison_count()
   @loans[number] = Loan {
     positions,
     out_count: positions.size(),
@@ -94,6 +85,7 @@ pub fn Ledger.settle(edit self, number: LoanNumber, positions: Positions) {
   loan.out_count = Size.of(loan.out_count - positions.size()) else panic("a position returns once")
   loan.out = proof_only(loan.out.difference(SpecSet.of(positions.list())))
   if loan.out_count == 0 {
+    @comparison_count -= loan.positions.comparison_count()
     _ = @returned.swap_remove(number)
     _ = @loans.swap_remove(number)
   } else if loan.positions.blocks() is none {
@@ -102,7 +94,9 @@ pub fn Ledger.settle(edit self, number: LoanNumber, positions: Positions) {
 
     // Trimming visits the whole list, so it waits until most of that is back.
     if returned.size > loan.out_count {
-      loan.positions = loan.positions.without(returned)
+      trimmed = loan.positions.without(returned)
+      @comparison_count -= loan.positions.size() - trimmed.size()
+      loan.positions = trimmed
       _ = @returned.swap_remove(number)
     }
   }

@@ -148,8 +148,11 @@ fn LendingArray.first_out(self, positions: Positions) -> Size? {
   none
 }
 
-// Returns how many of these positions, from the first, arithmetic alone shows not to be out. If no
-// loan is partly back, that's all of them, or else the next one is a clash.
+// Comparing a listed position is several times as quick as looking at a slot.
+const listed_per_look = 32
+
+// Returns how many of these positions, from the first, are quickly shown not to be out. If it uses
+// arithmetic and no loan is partly back, that's all of them, or else the next one is a clash.
 fn LendingArray.free_prefix(self, positions: Positions) -> Size {
   claim result <= positions.list().size
   claim if @is_valid() {
@@ -160,7 +163,15 @@ fn LendingArray.free_prefix(self, positions: Positions) -> Size {
 
   // Comparing a few positions with many loans, or long lists, is slower than looking at their
   // slots.
-  if not @ledger.is_searchable_within(blocks.size) { return 0 }
+  if blocks.size < @ledger.comparison_count { return 0 }
+
+  // An early clash shouldn't wait for all of those comparisons, so some slots are looked at first.
+  // That's few enough to add little to them, and a clash that's missed is far enough in to pay for
+  // them.
+  early = max(@ledger.loan_count(), @ledger.comparison_count / listed_per_look)
+  for index in 0..min(early, blocks.size) {
+    if @is_out(blocks.at(index)) { return index }
+  }
 
   shared = @ledger.first_shared(blocks) else return blocks.size
   blocks.index_of(shared) else never

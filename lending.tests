@@ -197,7 +197,7 @@ type Requests = List<Request> where it.size <= 5
 
 // The claims would allow `free_prefix` to return 0 every time. The selections here are long enough
 // for arithmetic to be the quicker way.
-test "whatever loans are out whole, no slot before a long stride's first clash is visited" (
+test "whatever loans are out whole, no search is left before a long stride's first clash" (
   loans: Requests,
   step: Gap,
   width: Gap,

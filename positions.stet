@@ -216,6 +216,11 @@ pub fn Positions.first_shared(self, other: Blocks) -> Size? {
   }
 }
 
+// Returns how many comparisons `first_shared` makes.
+pub fn Positions.comparison_count(self) -> Size {
+  if @blocks() is none { @size() } else { 1 }
+}
+
 // Returns the positions as a stride, if they're kept as one.
 pub fn Positions.stride(self) -> Stride? {
   claim if result is some(stride) { @list() == stride.list() }
