@@ -12,6 +12,8 @@ pub type LoanNumber = Int
 // so a position that a loan has may be out, and one that no loan has isn't.
 type Loan { positions: Positions, out_count: Size, out: ProofOnly<SpecSet<Int>> }
 
+fn Loan.is_listed(self) -> Bool { @positions.blocks() is none }
+
 pub type Ledger {
   loans: Map<LoanNumber, Loan>,
 
@@ -21,8 +23,8 @@ pub type Ledger {
   returned: Map<LoanNumber, List<Size>>,
   next_number: LoanNumber,
 
-  // How many comparisons `first_shared` makes.
-  pub readonly comparison_count: Int,
+  // How many comparisons `first_shared` makes. It's wide enough for any sum of the loans' sizes.
+  pub readonly comparison_count: i128,
 }
   claim every number, loan in @loans { number < @next_number and loan.out_count > 0 }
   claim every _, loan in @loans {
@@ -30,9 +32,16 @@ pub type Ledger {
       if loan.out.has(position) { loan.positions.list().has(position) }
     }
   }
+  claim every _, loan in @loans { has_no_repeats(loan.positions.list()) }
+  claim every number, returned in @returned {
+    @loans.get(number) is some(loan)
+      and loan.is_listed()
+      and every position in returned { not loan.out.has(position) }
+  }
+  claim @comparison_count == @loans.values().sum(loan => loan.positions.comparison_count())
 
 pub fn Ledger.new() -> Ledger {
-  claim result.is_valid()
+  claim result.is_valid() and result.out_count() == 0
 
   Ledger { loans: Map(), returned: Map(), next_number: 0, comparison_count: 0 }
 }
@@ -41,12 +50,14 @@ pub fn Ledger.loan_count(self) -> Size { @loans.size }
 
 pub fn Ledger.open(edit self, positions: Positions) -> LoanNumber {
   proved require has_no_repeats(positions.list())
+  claim @out_count() == (old self).out_count() + positions.list().size
   claim if (old self).is_valid() { @is_valid() }
   claim every position in positions.list() { @awaits(result, position) }
   claim every number: LoanNumber, position: Int {
     if (old self).awaits(number, position) { @awaits(number, position) }
   }
 
+  proof sum_bounds(@loans.values(), loan => loan.positions.comparison_count(), 0, 1 << 56)
   number = @next_number
   @next_number = number.checked_add(1) else too_many_loans()
   if positions.size() == 0 { return number }
@@ -66,9 +77,9 @@ pub fn too_many_loans() -> never { panic("an array has made more loans than an I
 // Records that some of a loan's positions are back, and closes the loan if they're its last.
 pub fn Ledger.settle(edit self, number: LoanNumber, positions: Positions) {
   proved require has_no_repeats(positions.list())
-  spec was_awaited = (old self).is_valid()
-    and every position in positions.list() { (old self).awaits(number, position) }
+  spec was_awaited = (old self).can_settle(number, positions)
   claim if was_awaited { @is_valid() }
+  claim @out_count() == (old self).out_count() - positions.list().size
   claim every position in positions.list() { not @awaits(number, position) }
   claim if was_awaited {
     every other: LoanNumber, position: Int {
@@ -79,36 +90,95 @@ pub fn Ledger.settle(edit self, number: LoanNumber, positions: Positions) {
   }
 
   if positions.size() == 0 { return }
-  edit loan = @loans.get(number) else panic("a piece's loan is open")
+  prove if was_awaited { @awaits(number, positions.list()[0]) and @loans.has(number) }
+  loan = @loans.get(number) else panic("a piece's loan is open")
   proof removal_size(loan.out, positions.list())
   prove if was_awaited { loan.out_count >= positions.list().size }
-  loan.out_count = Size.of(loan.out_count - positions.size()) else panic("a position returns once")
+  left = Size.of(loan.out_count - positions.size()) else panic("a position returns once")
+  prove if was_awaited and left == 0 {
+    every position: Int {
+      not loan.out.difference(SpecSet.of(positions.list())).has(position)
+    }
+  }
+
+  if left == 0 { @close(number) } else { @settle_part(number, positions) }
+}
+
+fn Ledger.close(edit self, number: LoanNumber) {
+  proved require @loans.has(number)
+  claim never panics
+  claim if (old self).is_valid() { @is_valid() }
+  claim @out_count() == (old self).out_count() - (old @loans)[number].out_count
+  claim every other: LoanNumber, position: Int {
+    @awaits(other, position) == (other != number and (old self).awaits(other, position))
+  }
+
+  proof sum_bounds(@loans.values(), loan => loan.positions.comparison_count(), 0, 1 << 56)
+  loan = @loans.swap_remove(number) else never
+  @comparison_count -= loan.positions.comparison_count()
+  if loan.is_listed() { _ = @returned.swap_remove(number) }
+}
+
+// Records that some of a loan's positions are back, while others are still out.
+fn Ledger.settle_part(edit self, number: LoanNumber, positions: Positions) {
+  proved require has_no_repeats(positions.list())
+  proved require @loans.has(number) and positions.list().size < @loans[number].out_count
+  spec was_awaited = (old self).can_settle(number, positions)
+  claim never panics
+  claim if was_awaited { @is_valid() }
+  claim @out_count() == (old self).out_count() - positions.list().size
+  claim every other: LoanNumber, position: Int {
+    @awaits(other, position)
+      == ((old self).awaits(other, position)
+        and not (other == number and positions.list().has(position)))
+  }
+
+  proof sum_bounds(@loans.values(), loan => loan.positions.comparison_count(), 0, 1 << 56)
+  edit loan = @loans[number]
+  proof removal_size(loan.out, positions.list())
+  loan.out_count -= positions.size()
   loan.out = proof_only(loan.out.difference(SpecSet.of(positions.list())))
-  if loan.out_count == 0 {
-    @comparison_count -= loan.positions.comparison_count()
-    _ = @returned.swap_remove(number)
-    _ = @loans.swap_remove(number)
-  } else if loan.positions.blocks() is none {
+  if loan.is_listed() {
     edit returned = @returned.get_or_insert(number, [])
-    for index in 0..positions.size() { returned.push(positions.at(index)) }
+    positions.push_to(edit returned)
+    prove every position: Size {
+      returned.has(position)
+        == ((old self).returned_to(number).has(position) or positions.list().has(position))
+    }
+
+    prove if was_awaited {
+      every position in loan.positions.list() { loan.out.has(position) != returned.has(position) }
+    }
 
     // Trimming visits the whole list, so it waits until most of that is back.
     if returned.size > loan.out_count {
-      trimmed = loan.positions.without(returned)
+      trimmed = loan.positions.without(returned.take())
+      prove if was_awaited { trimmed.size() == loan.out_count } by {
+        prove SpecSet.of(trimmed.list()) == loan.out
+      }
+
       @comparison_count -= loan.positions.size() - trimmed.size()
       loan.positions = trimmed
-      _ = @returned.swap_remove(number)
     }
+
+    prove if was_awaited { loan.is_valid(returned) }
   }
+
+  prove every other: LoanNumber {
+    other == number
+      or (identical(@loans.get(other), (old @loans).get(other))
+        and @returned_to(other) == (old self).returned_to(other))
+  }
+
+  prove if was_awaited { @loans[number].is_valid(@returned_to(number)) }
 }
 
 // Records that a piece's positions are back, one at a time, since they may be of several loans.
 pub fn Ledger.settle_each(edit self, loan: LoanNumber, positions: Positions) {
   spec places = positions.list()
-  spec was_awaited = (old self).is_valid()
-    and has_no_repeats(places)
-    and every index, place in places { (old self).awaits(positions.loan_at(index, loan), place) }
+  spec was_awaited = (old self).can_settle_each(loan, positions)
   claim if was_awaited { @is_valid() }
+  claim @out_count() == (old self).out_count() - places.size
   claim if was_awaited {
     every other: LoanNumber, position: Int {
       if (old self).awaits(other, position) and not places.has(position) {
@@ -118,6 +188,7 @@ pub fn Ledger.settle_each(edit self, loan: LoanNumber, positions: Positions) {
   }
 
   for index in 0..positions.size() {
+    invariant @out_count() == (old self).out_count() - index
     invariant if was_awaited {
       @is_valid() and every other: LoanNumber, position: Int {
         if (old self).awaits(other, position) and not places[..index].has(position) {
@@ -127,8 +198,10 @@ pub fn Ledger.settle_each(edit self, loan: LoanNumber, positions: Positions) {
     }
 
     // The earlier rounds settled other positions, so this one is still out.
-    prove if was_awaited { @awaits(positions.loan_at(index, loan), places[index]) }
-    @settle(positions.loan_at(index, loan), Positions.listed([positions.at(index)]))
+    (number, single) = (positions.loan_at(index, loan), Positions.listed([positions.at(index)]))
+    prove if was_awaited { @awaits(number, places[index]) }
+    prove if was_awaited { @can_settle(number, single) }
+    @settle(number, single)
   }
 }
 
@@ -154,23 +227,56 @@ pub fn Ledger.first_shared(self, blocks: Blocks) -> Size? {
   lowest
 }
 
-// Whether each loan's count is right.
 pub spec fn Ledger.is_valid(self) -> Bool {
-  every _, loan in @loans { loan.out_count == loan.out.size() }
+  every number, loan in @loans { loan.is_valid(@returned_to(number)) }
 }
+
+// Whether a loan's count is right. If it's a list, at least half of that has to be out, and the
+// rest returned.
+spec fn Loan.is_valid(self, returned: [Int]) -> Bool {
+  opaque
+
+  @out_count == @out.size()
+    and if @is_listed() {
+      @out_count + returned.size == @positions.size() <= 2 * @out_count
+        and every position in @positions.list() { @out.has(position) or returned.has(position) }
+    }
+}
+
+spec fn Ledger.returned_to(self, number: LoanNumber) -> [Int] {
+  if @returned.get(number) is some(returned) { returned } else { [] }
+}
+
+pub spec fn Ledger.out_count(self) -> Int { @loans.values().sum(loan => loan.out_count) }
 
 // How many positions the ledger lists, for all of its loans together.
 pub spec fn Ledger.listed_count(self) -> Int {
-  @loans.values().sum(loan => loan.listed_count()) + @returned.values().sum(list => list.size)
+  @loans.entry_list().sum(entry => @listed_for(entry.key, entry.value))
 }
 
-spec fn Loan.listed_count(self) -> Int {
-  if @positions.blocks() is none { @positions.size() } else { 0 }
+spec fn Ledger.listed_for(self, number: LoanNumber, loan: Loan) -> Int {
+  @returned_to(number).size + if loan.is_listed() { loan.positions.size() } else { 0 }
 }
 
 // Whether a position is out under this loan.
 pub spec fn Ledger.awaits(self, number: LoanNumber, position: Int) -> Bool {
   @loans.get(number) is some(loan) and loan.out.has(position)
+}
+
+// Whether the ledger is valid, and all of these positions are out under this loan.
+pub spec fn Ledger.can_settle(self, number: LoanNumber, positions: Positions) -> Bool {
+  opaque
+
+  @is_valid() and every position in positions.list() { @awaits(number, position) }
+}
+
+// The same, for positions that may each have their own loan.
+pub spec fn Ledger.can_settle_each(self, loan: LoanNumber, positions: Positions) -> Bool {
+  opaque
+
+  @is_valid()
+    and has_no_repeats(positions.list())
+    and every index, place in positions.list() { @awaits(positions.loan_at(index, loan), place) }
 }
 
 // Whether a position is out under any loan.
@@ -189,5 +295,18 @@ proof fn removal_size(set: SpecSet<Int>, list: [Int]) {
     earlier = list[..list.size - 1]
     removal_size(set, earlier)
     prove set.difference(SpecSet.of(list)) == set.difference(SpecSet.of(earlier)).without(last)
+  }
+}
+
+// What the ledger lists is in proportion to what's out.
+pub proof fn lists_little(ledger: Ledger) {
+  claim if ledger.is_valid() { ledger.listed_count() <= 3 * ledger.out_count() }
+
+  if ledger.is_valid() {
+    sum_le(
+      ledger.loans.entry_list(),
+      entry => ledger.listed_for(entry.key, entry.value),
+      entry => 3 * entry.value.out_count,
+    )
   }
 }

@@ -5,7 +5,7 @@ pub module
 
 import uuid { Uuid }
 import ./grid
-import ./ledger { Ledger }
+import ./ledger { Ledger, lists_little }
 import ./piece as pieces
 import ./positions { Positions }
 import ./selection as selections
@@ -33,6 +33,7 @@ pub unique type LendingArray<T: Owned> {
   pub readonly out_count: Size,
 }
   claim @out_count == @slots.count(slot => slot is none)
+  claim @out_count == @ledger.out_count()
 
 // An array wasn't whole. This hands the array back, with the lowest position that's out.
 pub unique data StillOut<T: Owned> { array: LendingArray<T>, position: Size }
@@ -163,12 +164,13 @@ fn LendingArray.free_prefix(self, positions: Positions) -> Size {
 
   // Comparing a few positions with many loans, or long lists, is slower than looking at their
   // slots.
-  if blocks.size < @ledger.comparison_count { return 0 }
+  comparisons = Size.of(@ledger.comparison_count) else return 0
+  if blocks.size < comparisons { return 0 }
 
   // An early clash shouldn't wait for all of those comparisons, so some slots are looked at first.
   // That's few enough to add little to them, and a clash that's missed is far enough in to pay for
   // them.
-  early = max(@ledger.loan_count(), @ledger.comparison_count / listed_per_look)
+  early = max(@ledger.loan_count(), comparisons / listed_per_look)
   for index in 0..min(early, blocks.size) {
     if @is_out(blocks.at(index)) { return index }
   }
@@ -179,6 +181,7 @@ fn LendingArray.free_prefix(self, positions: Positions) -> Size {
 
 // Puts each of a piece's items at its position.
 pub fn LendingArray.give_back(edit self, take piece: Piece<T>) fails ForeignPiece<T> {
+  spec was_awaited = (old self).is_valid() and (old self).awaits(old piece)
   claim succeeds == (old self).is_lender_of(old piece)
   claim succeeds == (old piece.lender == old @id)
   claim if fails refused {
@@ -192,7 +195,7 @@ pub fn LendingArray.give_back(edit self, take piece: Piece<T>) fails ForeignPiec
   claim @id == old @id and @size() == (old self).size()
 
   // The array still awaits every piece that has no position in common with this one.
-  claim if (old self).is_valid() and (old self).awaits(old piece) {
+  claim if was_awaited {
     @is_valid() and every other: Piece<T> {
       if (old self).awaits(other) and other.is_apart_from(old piece) { @awaits(other) }
     }
@@ -203,8 +206,10 @@ pub fn LendingArray.give_back(edit self, take piece: Piece<T>) fails ForeignPiec
   move_in(edit @slots, positions, items)
   @out_count -= positions.size()
   if positions.is_joined() {
+    prove if was_awaited { @ledger.can_settle_each(loan, positions) }
     @ledger.settle_each(loan, positions)
   } else {
+    prove if was_awaited { @ledger.can_settle(loan, positions) }
     @ledger.settle(loan, positions)
   }
 }
@@ -246,7 +251,13 @@ pub spec fn LendingArray.is_valid(self) -> Bool {
 }
 
 // How many positions the array lists, to know what's out.
-pub spec fn LendingArray.listed_count(self) -> Int { @ledger.listed_count() }
+internal spec fn LendingArray.listed_count(self) -> Int {
+  claim if @is_valid() { result <= 3 * @out_count }
+
+  proof lists_little(@ledger)
+
+  @ledger.listed_count()
+}
 
 // Whether a piece is this array's and has no position twice, and each is out under its loan.
 pub spec fn LendingArray.awaits(self, piece: Piece<T>) -> Bool {

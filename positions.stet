@@ -116,13 +116,33 @@ pub fn Positions.split_off(edit self, index: Size) -> Positions {
   }
 }
 
+// Adds these positions to the end of a list.
+pub fn Positions.push_to(self, edit list: List<Size>) {
+  claim list == old list + @list()
+
+  for index in 0..@size() { list.push(@at(index)) }
+}
+
 // Returns these positions apart from some, as a list with no spare room.
 pub fn Positions.without(self, removed: [Size]) -> Positions {
+  proved require has_no_repeats(@list())
+  claim result.blocks() is none and has_no_repeats(result.list())
+  claim every position: Int {
+    result.list().has(position) == (@list().has(position) and not removed.has(position))
+  }
+
   // A flag for each position in between is much quicker than a Set, unless they're far apart.
   if removed.min() is some(lowest) and removed.max() is some(highest) {
     if highest - lowest < 32 * removed.size {
       var is_removed = List.filled(highest - lowest + 1, false)
-      for position in removed { is_removed[position - lowest] = true }
+      for index, position in removed {
+        invariant every other in lowest..=highest {
+          is_removed[other - lowest] == removed[..index].has(other)
+        }
+
+        is_removed[position - lowest] = true
+      }
+
       return @filter(
         position => not (lowest <= position <= highest and is_removed[position - lowest])
       )
@@ -134,8 +154,18 @@ pub fn Positions.without(self, removed: [Size]) -> Positions {
 }
 
 fn Positions.filter(self, is_kept: pure fn(Size) -> Bool) -> Positions {
+  proved require has_no_repeats(@list())
+  claim result.blocks() is none and has_no_repeats(result.list())
+  claim every position: Size {
+    result.list().has(position) == (@list().has(position) and is_kept(position))
+  }
+
   var kept = List<Size>()
   for index in 0..@size() {
+    invariant has_no_repeats(kept) and every position: Size {
+      kept.has(position) == (@list()[..index].has(position) and is_kept(position))
+    }
+
     position = @at(index)
     if is_kept(position) { kept.push(position) }
   }
