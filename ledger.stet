@@ -91,7 +91,7 @@ pub fn Ledger.settle(edit self, number: LoanNumber, positions: Positions) {
 
   if positions.size() == 0 { return }
   prove if was_awaited { @awaits(number, positions.list()[0]) and @loans.has(number) }
-  loan = @loans.get(number) else panic("a piece's loan is open")
+  edit loan = @loans.get(number) else panic("a piece's loan is open")
   proof removal_size(loan.out, positions.list())
   prove if was_awaited { loan.out_count >= positions.list().size }
   left = Size.of(loan.out_count - positions.size()) else panic("a position returns once")
@@ -101,7 +101,11 @@ pub fn Ledger.settle(edit self, number: LoanNumber, positions: Positions) {
     }
   }
 
-  if left == 0 { @close(number) } else { @settle_part(number, positions) }
+  if left == 0 { return @close(number) }
+  if loan.is_listed() { return @settle_listed(number, positions) }
+  loan.out_count = left
+  loan.out = proof_only(loan.out.difference(SpecSet.of(positions.list())))
+  prove if was_awaited { loan.is_valid((old self).returned_to(number)) }
 }
 
 fn Ledger.close(edit self, number: LoanNumber) {
@@ -119,10 +123,12 @@ fn Ledger.close(edit self, number: LoanNumber) {
   if loan.is_listed() { _ = @returned.swap_remove(number) }
 }
 
-// Records that some of a loan's positions are back, while others are still out.
-fn Ledger.settle_part(edit self, number: LoanNumber, positions: Positions) {
+// Records that some of a list's positions are back, while others are still out.
+fn Ledger.settle_listed(edit self, number: LoanNumber, positions: Positions) {
   proved require has_no_repeats(positions.list())
-  proved require @loans.has(number) and positions.list().size < @loans[number].out_count
+  proved require @loans.get(number) is some(open)
+    and open.is_listed()
+    and positions.list().size < open.out_count
   spec was_awaited = (old self).can_settle(number, positions)
   claim never panics
   claim if was_awaited { @is_valid() }
@@ -138,31 +144,29 @@ fn Ledger.settle_part(edit self, number: LoanNumber, positions: Positions) {
   proof removal_size(loan.out, positions.list())
   loan.out_count -= positions.size()
   loan.out = proof_only(loan.out.difference(SpecSet.of(positions.list())))
-  if loan.is_listed() {
-    edit returned = @returned.get_or_insert(number, [])
-    positions.push_to(edit returned)
-    prove every position: Size {
-      returned.has(position)
-        == ((old self).returned_to(number).has(position) or positions.list().has(position))
-    }
-
-    prove if was_awaited {
-      every position in loan.positions.list() { loan.out.has(position) != returned.has(position) }
-    }
-
-    // Trimming visits the whole list, so it waits until most of that is back.
-    if returned.size > loan.out_count {
-      trimmed = loan.positions.without(returned.take())
-      prove if was_awaited { trimmed.size() == loan.out_count } by {
-        prove SpecSet.of(trimmed.list()) == loan.out
-      }
-
-      @comparison_count -= loan.positions.size() - trimmed.size()
-      loan.positions = trimmed
-    }
-
-    prove if was_awaited { loan.is_valid(returned) }
+  edit returned = @returned.get_or_insert(number, [])
+  positions.push_to(edit returned)
+  prove every position: Size {
+    returned.has(position)
+      == ((old self).returned_to(number).has(position) or positions.list().has(position))
   }
+
+  prove if was_awaited {
+    every position in loan.positions.list() { loan.out.has(position) != returned.has(position) }
+  }
+
+  // Trimming visits the whole list, so it waits until most of that is back.
+  if returned.size > loan.out_count {
+    trimmed = loan.positions.without(returned.take())
+    prove if was_awaited { trimmed.size() == loan.out_count } by {
+      prove SpecSet.of(trimmed.list()) == loan.out
+    }
+
+    @comparison_count -= loan.positions.size() - trimmed.size()
+    loan.positions = trimmed
+  }
+
+  prove if was_awaited { loan.is_valid(returned) }
 
   prove every other: LoanNumber {
     other == number

@@ -149,7 +149,9 @@ fn LendingArray.first_out(self, positions: Positions) -> Size? {
   none
 }
 
-// Comparing a listed position is several times as quick as looking at a slot.
+// Looking at a slot takes a small share of the time that it takes to compare this many loans, or
+// this many listed positions.
+const loans_per_look = 2
 const listed_per_look = 32
 
 // Returns how many of these positions, from the first, are quickly shown not to be out. If it uses
@@ -170,9 +172,9 @@ fn LendingArray.free_prefix(self, positions: Positions) -> Size {
   // An early clash shouldn't wait for all of those comparisons, so some slots are looked at first.
   // That's few enough to add little to them, and a clash that's missed is far enough in to pay for
   // them.
-  early = max(@ledger.loan_count(), comparisons / listed_per_look)
+  early = max(@ledger.loan_count() / loans_per_look, comparisons / listed_per_look)
   for index in 0..min(early, blocks.size) {
-    if @is_out(blocks.at(index)) { return index }
+    if @is_out(positions.at(index)) { return index }
   }
 
   shared = @ledger.first_shared(blocks) else return blocks.size
