@@ -1,0 +1,51 @@
+#!/bin/sh
+# Runs README.md's examples, just as they're written there, and checks what they print.
+set -eu
+
+readme=$PWD/README.md
+project=$(mktemp -d)
+trap 'rm -rf "$project"' EXIT
+cp -R ./*.stet proofs "$project"
+cd "$project"
+status=0
+
+# Runs the example below this heading. Its standard input is what that should print.
+example() {
+  rm -rf example && mkdir example
+  cat > expected
+  awk -v heading="$1" '
+    /^#/ { is_below = ($0 == heading) }
+    /^```$/ { is_code = 0 }
+    is_below && is_code { sub("local/lending", "lending"); print }
+    /^```stet$/ { is_code = 1 }
+  ' "$readme" > example/main.stet
+  if [ ! -s example/main.stet ]; then
+    echo "README.md has no example below \"$1\"."
+    status=1
+  elif ! stet run example/main.stet > printed 2> errors || ! diff expected printed; then
+    echo "The example below \"$1\" went wrong."
+    cat errors
+    status=1
+  fi
+}
+
+example '# lending' <<'END'
+position 6 is already out in another piece
+[0, 10, 20, 3, 40, 5, 60, 70]
+END
+
+example '## A picture, by tiles' <<'END'
+[0, 0, 0, 0, 0, 0, 0]
+[0, 1, 1, 2, 2, 3, 0]
+[0, 1, 1, 2, 2, 3, 0]
+[0, 4, 4, 5, 5, 6, 0]
+[0, 0, 0, 0, 0, 0, 0]
+END
+
+example '## Two loans at once' <<'END'
+position 3 is already out in another piece
+1 position is out
+[10, 11, 12, 13]
+END
+
+exit $status
