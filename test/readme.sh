@@ -29,6 +29,12 @@ example() {
   fi
 }
 
+# Runs the tests on its standard input, which can call the last example's functions.
+test_example() {
+  cat > example/main.tests
+  stet test --thorough example/main.tests > errors 2>&1 || { cat errors; status=1; }
+}
+
 example '# lending' <<'END'
 position 6 is already out in another piece
 [0, 10, 20, 3, 40, 5, 60, 70]
@@ -46,6 +52,28 @@ example '## Two loans at once' <<'END'
 position 3 is already out in another piece
 1 position is out
 [10, 11, 12, 13]
+END
+
+test_example <<'END'
+type Place = Int where -1 <= it <= 6
+type Places = List<Place> where it.size <= 3
+
+fn select(places: Places) -> Selection { Selection.positions(places.map(place => Int(place))) }
+
+test "whichever loan is refused, and for whatever reason, no item is lost" (
+  held: Place,
+  one: Places,
+  other: Places,
+) {
+  var array = LendingArray<Int>.new([0, 1, 2, 3, 4, 5])
+  piece = array.lend(Selection.every_nth(6, start: max(held, 0)))
+  var was_refused = false
+  swap_items(edit array, select(one), select(other)) catch _ { was_refused = true }
+  expect array.out_count == piece.size()
+  array.give_back(piece)
+  items = array.recover()
+  expect (if was_refused { items } else { items.sorted() }) == [0, 1, 2, 3, 4, 5]
+}
 END
 
 exit $status
