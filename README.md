@@ -6,6 +6,8 @@ import local/lending { LendingArray, Selection }
 
 fn main() {
   var array = LendingArray<Int>.new([0, 1, 2, 3, 4, 5, 6, 7])
+
+  // A refusal here ends the program. Before you pass one on to a caller, see "Two loans at once".
   evens = array.lend(Selection.every_nth(2))
   ends = array.lend(Selection.positions([7, 1]))
 
@@ -52,6 +54,46 @@ fn main() {
 }
 ```
 
+## Two loans at once
+**Any failure that a function passes on drops the pieces that it has in hand.** Their items are gone, and the array can never be recovered. That goes for a refused `lend`, `extract` or `cut` and for your own failures, and the compiler doesn't warn of it. So while you hold a piece, catch each failure, and give the piece back before you pass that on.
+
+```stet
+import local/lending { LendingArray, Piece, Refusal, Selection }
+
+// Swaps the items of two selections, as far as the shorter goes. A refusal changes nothing.
+fn swap_items(edit array: LendingArray<Int>, one: Selection, other: Selection) fails Refusal {
+  var first = array.lend(one)
+  var second = array.lend(other) catch refusal {
+    put_back(edit array, first)  // Without this, failing would drop `first`.
+    fail refusal
+  }
+
+  for index in 0..min(first.size(), second.size()) {
+    swap(edit first.items()[index], edit second.items()[index])
+  }
+
+  put_back(edit array, first)
+  put_back(edit array, second)
+}
+
+// An array never refuses its own piece, so there's no failure to pass on.
+fn put_back(edit array: LendingArray<Int>, take piece: Piece<Int>) {
+  array.give_back(piece) catch refused { panic("{refused}") }
+}
+
+fn main() {
+  var array = LendingArray<Int>.new([10, 11, 12, 13])
+  last = array.lend(Selection.range(3, 4))
+  swap_items(edit array, Selection.range(0, 2), Selection.range(2, 4)) catch refusal {
+    Console.print("{refusal}")  // position 3 is already out in another piece
+  }
+
+  Console.print("{array.out_count} position is out")  // 1 position is out
+  put_back(edit array, last)
+  Console.print("{array.recover()}")  // [10, 11, 12, 13]
+}
+```
+
 ## Calls
 | Selection | What it selects |
 |-|-|
@@ -93,7 +135,7 @@ fn main() {
 | `cut(row_length, height, width)` | Moves all the items into Tiles, left to right and then top to bottom, and leaves the piece empty. Those at the right and bottom edges are smaller where they have to be. A Tile has a `piece`, its first `row` and `column`, and its `height` and `width`. It fails with a CutRefusal, and the piece is as it was: `:bad_row_length(n)`, `:bad_height(n)` or `:bad_width(n)` for a number below 1, or `:short_row(items_left_over)`. |
 | `join(other)` | Moves the other piece's items to the end of this one, and uses that piece up. Every item keeps its position, so nothing is sorted. The pieces can be of different loans, and either can be empty. If different arrays lent them, it fails with a ForeignPiece, whose `piece` is `other` again, and this piece is as it was. |
 
-A piece is divided by its own indexes, which start at 0, and not by the array's positions, so the "position" that a refused `extract` names is an index too, and a Tile's `row` and `column` are counted in the piece that was cut. Neither a piece nor an array can be copied, so giving a piece back twice doesn't compile. If you drop a piece, its positions stay out, and the array can't be recovered.
+A piece is divided by its own indexes, which start at 0, and not by the array's positions, so the "position" that a refused `extract` names is an index too, and a Tile's `row` and `column` are counted in the piece that was cut. Neither a piece nor an array can be copied, so giving a piece back twice doesn't compile. If you drop a piece, or pass on a failure while you hold one, its positions stay out, and the array can't be recovered.
 
 ## Cost
 Lending and giving back take time in proportion to the piece, and `deal`, `extract` and `cut` to the piece that's divided. `split_off` takes it in proportion to the new piece, on average, so cut many chunks from the end and not from the front. `join` takes it in proportion to the piece that's joined on, on average, apart from listing the first piece's positions once. So gathering many pieces takes time in proportion to all their items if you join each onto the first, and not the growing piece onto each. A piece keeps room for at most twice its items. A refused `recover` searches the array, so to see whether everything is back, test `out_count == 0`.
