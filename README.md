@@ -1,5 +1,5 @@
 # lending
-An array that moves a range, every nth item, blocks, a tile or a list of positions out as a piece that a worker owns. It refuses loans that overlap, and puts each piece back where it belongs. Pieces can be divided further, joined, and returned in any order. Items are moved and never copied, so they can be of any type that holds no borrows.
+An array that moves a range, every nth item, blocks, a tile or a list of positions out as a piece that a worker owns. It refuses loans that overlap, and puts each piece back where it belongs. Pieces can be divided further, joined, and returned in any order. Items are moved and never copied, so they can be of any type that holds no borrows and nothing that's declared `must finish`. An array of those doesn't compile, since an array or a piece can be dropped.
 
 ```stet
 import local/lending { LendingArray, Selection }

@@ -11,6 +11,7 @@ cp "$package/package.stet" .
 stet add "$package" local/lending > output 2>&1 || { cat output; exit 1; }
 echo '  may use Random' >> package.stet
 status=0
+declarations=
 
 # Checks a program that ends with this line. `array` has lent `piece`, and `other` has lent `foreign`.
 check() {
@@ -22,6 +23,8 @@ fn main() {
   var piece = array.lend(Selection.range(0, 1)), foreign = other.lend(Selection.range(0, 1))
   $1
 }
+
+$declarations
 END
   stet check main.stet > output 2>&1
 }
@@ -93,5 +96,11 @@ allow 'piece.items()[0] = 7'
 refuse unknown-member '_ = piece.items().pop()'
 allow 'if edit array.get(1) is some(item) { item = 7 }'
 refuse not-a-place 'array.get(1) = none'
+
+# README.md states this limit. An item that's merely unique is fine.
+declarations='unique type Hold { n: Int }'
+allow '_ = LendingArray<Hold>.new([Hold { n: 1 }])'
+declarations='unique type Hold { n: Int } must finish'
+refuse unmet-trait '_ = LendingArray<Hold>.new([Hold { n: 1 }])'
 
 exit $status
