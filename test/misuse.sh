@@ -97,7 +97,14 @@ refuse unknown-member '_ = piece.items().pop()'
 allow 'if edit array.get(1) is some(item) { item = 7 }'
 refuse not-a-place 'array.get(1) = none'
 
-# README.md states this limit. An item that's merely unique is fine.
+# README.md states these limits. One function can't pass on the failures of two item types.
+words='var words = LendingArray<Text>.new(["a"]); var word = words.lend(Selection.range(0, 1))'
+allow "$words; words.give_back(word); _ = array.recover()"
+refuse type-shape "$words; words.give_back(word); array.give_back(piece)"
+refuse type-shape "$words; word.join(words.lend(Selection.range(0, 0))); piece.join(foreign)"
+refuse type-shape "$words; _ = words.recover(); _ = array.recover()"
+
+# An item can be unique, but not one that must be finished.
 declarations='unique type Hold { n: Int }'
 allow '_ = LendingArray<Hold>.new([Hold { n: 1 }])'
 declarations='unique type Hold { n: Int } must finish'

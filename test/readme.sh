@@ -76,4 +76,9 @@ test "whichever loan is refused, and for whatever reason, no item is lost" (
 }
 END
 
+example '## Arrays of different item types' <<'END'
+the number is another array's
+[1, 2] and one two
+END
+
 exit $status
