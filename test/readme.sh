@@ -81,4 +81,37 @@ the number is another array's
 [1, 2] and one two
 END
 
+test_example <<'END'
+test "whichever piece is another array's, it's handed back, and the other goes home" {
+  (is_stray_number, is_stray_word) = (each(false, true), each(false, true))
+  var numbers = LendingArray<Int>.new([1]), other_numbers = LendingArray<Int>.new([2])
+  var words = LendingArray<Text>.new(["a"]), other_words = LendingArray<Text>.new(["b"])
+  all = Selection.range(0, 1)
+  number = if is_stray_number { other_numbers.lend(all) } else { numbers.lend(all) }
+  word = if is_stray_word { other_words.lend(all) } else { words.lend(all) }
+  give_both_back(edit numbers, edit words, number, word) catch strays {
+    if take strays.number is some(piece) { expect other_numbers.give_back(piece) succeeds }
+    if take strays.word is some(piece) { expect other_words.give_back(piece) succeeds }
+  }
+
+  expect recover_both(numbers, words) == ([1], ["a"])
+  expect recover_both(other_numbers, other_words) == ([2], ["b"])
+}
+
+test "whichever array isn't whole, both are handed back" {
+  (number_count, word_count) = each((1, 0), (0, 1), (1, 1))
+  var numbers = LendingArray<Int>.new([1]), words = LendingArray<Text>.new(["a"])
+  number = numbers.lend(Selection.range(0, number_count))
+  word = words.lend(Selection.range(0, word_count))
+  _ = recover_both(numbers, words) catch NotWhole(refused) {
+    var kept = refused
+    give_both_back(edit kept.numbers, edit kept.words, number, word)
+    expect recover_both(take kept.numbers, take kept.words) == ([1], ["a"])
+    return
+  }
+
+  panic("the arrays were recovered too soon")
+}
+END
+
 exit $status
