@@ -94,6 +94,54 @@ fn main() {
 }
 ```
 
+## Arrays of different item types
+One function can't pass on both a `ForeignPiece<Int>` and a `ForeignPiece<Text>`, or a `StillOut` of each, since Stet allows it only one failure from each declaration. So using `give_back`, `join` or `recover` for both types doesn't compile until you catch a failure. Don't write `catch _ {}`, which silently drops the piece or array that's handed back. Fail with a type of your own that holds what's left of both, since passing on either failure alone would drop the other's.
+
+```stet
+import local/lending { LendingArray, Piece, Selection }
+
+unique data Strays { number: Piece<Int>?, word: Piece<Text>? }
+unique data NotWhole { numbers: LendingArray<Int>, words: LendingArray<Text> }
+
+// Offers both pieces, and hands back any that's refused.
+fn give_both_back(
+  edit numbers: LendingArray<Int>,
+  edit words: LendingArray<Text>,
+  take number: Piece<Int>,
+  take word: Piece<Text>,
+) fails Strays {
+  var strays = Strays { number: none, word: none }
+  numbers.give_back(number) catch refused { strays.number = refused.piece }
+  words.give_back(word) catch refused { strays.word = refused.piece }
+  if strays.number is not none or strays.word is not none { fail strays }
+}
+
+// Recovers both arrays, or else hands both back.
+fn recover_both(
+  take numbers: LendingArray<Int>,
+  take words: LendingArray<Text>,
+) -> (List<Int>, List<Text>) fails NotWhole {
+  if numbers.out_count > 0 or words.out_count > 0 { fail NotWhole { numbers, words } }
+  all_numbers = numbers.recover() catch refused { panic("{refused}") }
+  all_words = words.recover() catch refused { panic("{refused}") }
+  (all_numbers, all_words)
+}
+
+fn main() {
+  var numbers = LendingArray<Int>.new([1, 2]), others = LendingArray<Int>.new([3])
+  var words = LendingArray<Text>.new(["one", "two"])
+  number = others.lend(Selection.range(0, 1))
+  word = words.lend(Selection.range(0, 1))
+  give_both_back(edit numbers, edit words, number, word) catch strays {
+    Console.print("the number is another array's")
+    if take strays.number is some(piece) { others.give_back(piece) }
+  }
+
+  (all_numbers, all_words) = recover_both(numbers, words)
+  Console.print("{all_numbers} and {all_words.join(" ")}")  // [1, 2] and one two
+}
+```
+
 ## Calls
 | Selection | What it selects |
 |-|-|
