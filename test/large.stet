@@ -75,6 +75,12 @@ fn join_and_split_by_turns(edit array: LendingArray<Int>) -> List<Piece<Int>> {
   [piece]
 }
 
+// This would take hours if each return trimmed the array's copy of the list.
+fn split_list(edit array: LendingArray<Int>) -> List<Piece<Int>> {
+  var piece = array.lend(Selection.positions(List.filled_by(size, n => n * 7919 % size)))
+  List.filled_by(size / 10, _ => piece.split_off(piece.size() - 10))
+}
+
 // Asks for blocks whose runs drift by one, and so meet a loan's only after two thousand of them.
 fn refuse_blocks() {
   var array = LendingArray(List.filled(size, 0))
@@ -132,6 +138,7 @@ fn main() {
     [array.lend(Selection.positions(List.filled_by(size, n => n * 7919 % size)))]
   })
 
+  try_pattern("one shuffled list, split a million times", (edit array) => split_list(edit array))
   try_pattern("4 sets of blocks", (edit array) => {
     List.filled_by(4, n => array.lend(Selection.blocks(1000, 4000, start: n * 1000)))
   })
