@@ -1,7 +1,7 @@
 # Notes
 
 ## Open questions
-- The ticket on joining doesn't say what happens if different arrays lent the two pieces. The join is refused, since no array could accept the result (rule 5).
+None.
 
 ## Rules that must always hold
 1. No position is ever out in two pieces at once.

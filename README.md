@@ -186,11 +186,13 @@ fn main() {
 A piece is divided by its own indexes, which start at 0, and not by the array's positions, so the "position" that a refused `extract` names is an index too, and a Tile's `row` and `column` are counted in the piece that was cut. Neither a piece nor an array can be copied, so giving a piece back twice doesn't compile. If you drop a piece, or pass on a failure while you hold one, its positions stay out, and the array can't be recovered.
 
 ## Cost
-Lending and giving back take time in proportion to the piece, and `deal`, `extract` and `cut` to the piece that's divided. `split_off` takes it in proportion to the new piece, on average, so cut many chunks from the end and not from the front. `join` takes it in proportion to the piece that's joined on, on average, apart from listing the first piece's positions once. So gathering many pieces takes time in proportion to all their items if you join each onto the first, and not the growing piece onto each. A piece keeps room for at most twice its items. A refused `recover` searches the array, so to see whether everything is back, test `out_count == 0`.
+Lending takes time in proportion to the piece, and so does giving back, on average. `deal`, `extract` and `cut` take it in proportion to the piece that's divided. `split_off` takes it in proportion to the new piece, on average, so cut many chunks from the end and not from the front. `join` takes it in proportion to the piece that's joined on, on average, apart from listing the first piece's positions once. So gathering many pieces takes time in proportion to all their items if you join each onto the first, and not the growing piece onto each. A piece keeps room for at most twice its items. A refused `recover` searches the array, so to see whether everything is back, test `out_count == 0`.
+
+An array and its pieces take room in proportion to the array's size and the number of pieces, however many positions have been lent and have come back. The array keeps a copy of each list that's out, and drops the positions that are back once they outnumber the rest. It also keeps room for as many loans as it has had open at once, which is never more than its size.
 
 A loan of a range, a stride, blocks or a tile takes the same room for its positions however many it has, and so does a tile that's cut from a range. Other tiles that are cut, and parts that are divided from blocks or a tile, may take 8 bytes for each position. So to cut a whole picture, lend it as a range. A joined piece, and any part of one, takes 16 bytes for each position.
 
-A range, a stride, blocks or a tile is compared by arithmetic with each of those that's out, and with each position of a list that's out, so finding a clash doesn't depend on how many runs they have, or how wide those are. The array searches a selection's positions for a clash only if it's a list, if it has fewer of them than those comparisons, or if it meets a part that's back of a loan that's still open.
+A range, a stride, blocks or a tile is compared by arithmetic with each of those that's out, and with each position of a list that's out, so finding a clash doesn't depend on how many runs they have, or how wide those are. Before that, the array looks at the selection's first few positions: one for every 2 loans or every 32 comparisons, whichever is more. It searches the rest only if the selection is a list, if it has fewer positions than those comparisons, or if it meets a part that's back of a loan that's still open. So however much is out, and however long one of those selections is, refusing it takes time at most in proportion to how far into it the clash is.
 
 ## What's proved
 proved.stet has these for an array and all of its pieces, through any series of loans, divisions, cuts, joins, returns and writes through `items()` or `get`:
@@ -200,6 +202,7 @@ proved.stet has these for an array and all of its pieces, through any series of 
 - An array accepts its own pieces at any time. An array with another id never does: it hands the piece back as it was, and neither array changes.
 - Any two of an array's pieces can be joined. A piece of an array with another id is never joined onto one: it's handed back as it was, and nothing else changes.
 - The array is recovered exactly when no piece has an item, and then has every item in its place.
+- To know what's out, the array lists at most three positions for each one that's out, however many have come back.
 - Each of these steps comes to an end. None of them panics, and nor do `new` and `refusal`, as long as an index is inside its piece and `deal` is asked for at least one piece. A selection or a cut may have any numbers at all. This doesn't cover running out of memory or stack, or making more loans than an Int can count.
 
 These are proved of each call:
@@ -218,6 +221,6 @@ Where the proofs stop:
 - They suppose that two arrays have different ids, which is a matter of chance. A test shows that each of an id's 122 random bits counts. But two arrays that are made under providers of `Random` with the same seed accept each other's pieces, and then mix up their items or panic. So in a test, make them all under one fake. To keep a program from providing its own, put `nobody may use Random.implement` below `limits` in its package.stet.
 - They suppose that a user can't copy a piece or an array, make a piece, or change the fields of either. The compiler enforces that, and test/misuse.sh tests that it rejects such programs in a project that has added the package.
 
-Only tested, mostly against a plain model: the defaults of `every_nth` and `blocks`, the messages, that a clash is found without visiting a selection's positions, how long a cut or a join takes, how much memory a piece keeps, and use from several tasks or threads.
+Only tested, mostly against a plain model: the defaults of `every_nth` and `blocks`, the messages, that a distant clash is found without visiting the positions before it, that an early one is refused quickly, how long a cut, a join or a return takes, how many bytes an array or a piece keeps, the examples above, and use from several tasks or threads.
 
 Checked at run time: an index that's outside a piece, or dealing into no pieces, panics.
