@@ -180,7 +180,9 @@ fn Ledger.settle_listed(edit self, number: LoanNumber, positions: Positions) {
 // Records that a piece's positions are back, one at a time, since they may be of several loans.
 pub fn Ledger.settle_each(edit self, loan: LoanNumber, positions: Positions) {
   spec places = positions.list()
-  spec was_awaited = (old self).can_settle_each(loan, positions)
+  spec was_awaited = (old self).is_valid()
+    and has_no_repeats(places)
+    and every index, place in places { (old self).awaits(positions.loan_at(index, loan), place) }
   claim if was_awaited { @is_valid() }
   claim @out_count() == (old self).out_count() - places.size
   claim if was_awaited {
@@ -192,7 +194,6 @@ pub fn Ledger.settle_each(edit self, loan: LoanNumber, positions: Positions) {
   }
 
   for index in 0..positions.size() {
-    invariant @out_count() == (old self).out_count() - index
     invariant if was_awaited {
       @is_valid() and every other: LoanNumber, position: Int {
         if (old self).awaits(other, position) and not places[..index].has(position) {
@@ -202,10 +203,8 @@ pub fn Ledger.settle_each(edit self, loan: LoanNumber, positions: Positions) {
     }
 
     // The earlier rounds settled other positions, so this one is still out.
-    (number, single) = (positions.loan_at(index, loan), Positions.listed([positions.at(index)]))
-    prove if was_awaited { @awaits(number, places[index]) }
-    prove if was_awaited { @can_settle(number, single) }
-    @settle(number, single)
+    prove if was_awaited { @awaits(positions.loan_at(index, loan), places[index]) }
+    @settle(positions.loan_at(index, loan), Positions.listed([positions.at(index)]))
   }
 }
 
@@ -231,6 +230,7 @@ pub fn Ledger.first_shared(self, blocks: Blocks) -> Size? {
   lowest
 }
 
+// Whether each loan is valid.
 pub spec fn Ledger.is_valid(self) -> Bool {
   every number, loan in @loans { loan.is_valid(@returned_to(number)) }
 }
@@ -268,19 +268,10 @@ pub spec fn Ledger.awaits(self, number: LoanNumber, position: Int) -> Bool {
 }
 
 // Whether the ledger is valid, and all of these positions are out under this loan.
-pub spec fn Ledger.can_settle(self, number: LoanNumber, positions: Positions) -> Bool {
+spec fn Ledger.can_settle(self, number: LoanNumber, positions: Positions) -> Bool {
   opaque
 
   @is_valid() and every position in positions.list() { @awaits(number, position) }
-}
-
-// The same, for positions that may each have their own loan.
-pub spec fn Ledger.can_settle_each(self, loan: LoanNumber, positions: Positions) -> Bool {
-  opaque
-
-  @is_valid()
-    and has_no_repeats(positions.list())
-    and every index, place in positions.list() { @awaits(positions.loan_at(index, loan), place) }
 }
 
 // Whether a position is out under any loan.

@@ -183,7 +183,6 @@ fn LendingArray.free_prefix(self, positions: Positions) -> Size {
 
 // Puts each of a piece's items at its position.
 pub fn LendingArray.give_back(edit self, take piece: Piece<T>) fails ForeignPiece<T> {
-  spec was_awaited = (old self).is_valid() and (old self).awaits(old piece)
   claim succeeds == (old self).is_lender_of(old piece)
   claim succeeds == (old piece.lender == old @id)
   claim if fails refused {
@@ -197,7 +196,7 @@ pub fn LendingArray.give_back(edit self, take piece: Piece<T>) fails ForeignPiec
   claim @id == old @id and @size() == (old self).size()
 
   // The array still awaits every piece that has no position in common with this one.
-  claim if was_awaited {
+  claim if (old self).is_valid() and (old self).awaits(old piece) {
     @is_valid() and every other: Piece<T> {
       if (old self).awaits(other) and other.is_apart_from(old piece) { @awaits(other) }
     }
@@ -208,10 +207,8 @@ pub fn LendingArray.give_back(edit self, take piece: Piece<T>) fails ForeignPiec
   move_in(edit @slots, positions, items)
   @out_count -= positions.size()
   if positions.is_joined() {
-    prove if was_awaited { @ledger.can_settle_each(loan, positions) }
     @ledger.settle_each(loan, positions)
   } else {
-    prove if was_awaited { @ledger.can_settle(loan, positions) }
     @ledger.settle(loan, positions)
   }
 }
