@@ -12,8 +12,6 @@ pub type LoanNumber = Int
 // so a position that a loan has may be out, and one that no loan has isn't.
 type Loan { positions: Positions, out_count: Size, out: ProofOnly<SpecSet<Int>> }
 
-fn Loan.is_listed(self) -> Bool { @positions.blocks() is none }
-
 pub type Ledger {
   loans: Map<LoanNumber, Loan>,
 
@@ -35,7 +33,7 @@ pub type Ledger {
   claim every _, loan in @loans { has_no_repeats(loan.positions.list()) }
   claim every number, returned in @returned {
     @loans.get(number) is some(loan)
-      and loan.is_listed()
+      and loan.positions.is_listed()
       and every position in returned { not loan.out.has(position) }
   }
   claim @comparison_count == @loans.values().sum(loan => loan.positions.comparison_count())
@@ -102,7 +100,7 @@ pub fn Ledger.settle(edit self, number: LoanNumber, positions: Positions) {
   }
 
   if left == 0 { return @close(number) }
-  if loan.is_listed() { return @settle_listed(number, positions) }
+  if loan.positions.is_listed() { return @settle_listed(number, positions) }
   loan.out_count = left
   loan.out = proof_only(loan.out.difference(SpecSet.of(positions.list())))
   prove if was_awaited { loan.is_valid((old self).returned_to(number)) }
@@ -120,14 +118,14 @@ fn Ledger.close(edit self, number: LoanNumber) {
   proof sum_bounds(@loans.values(), loan => loan.positions.comparison_count(), 0, 1 << 56)
   loan = @loans.swap_remove(number) else never
   @comparison_count -= loan.positions.comparison_count()
-  if loan.is_listed() { _ = @returned.swap_remove(number) }
+  if loan.positions.is_listed() { _ = @returned.swap_remove(number) }
 }
 
 // Records that some of a list's positions are back, while others are still out.
 fn Ledger.settle_listed(edit self, number: LoanNumber, positions: Positions) {
   proved require has_no_repeats(positions.list())
   proved require @loans.get(number) is some(open)
-    and open.is_listed()
+    and open.positions.has_list()
     and positions.list().size < open.out_count
   spec was_awaited = (old self).can_settle(number, positions)
   claim never panics
@@ -241,7 +239,7 @@ spec fn Loan.is_valid(self, returned: [Int]) -> Bool {
   opaque
 
   @out_count == @out.size()
-    and if @is_listed() {
+    and if @positions.is_listed() {
       @out_count + returned.size == @positions.size() <= 2 * @out_count
         and every position in @positions.list() { @out.has(position) or returned.has(position) }
     }
@@ -259,7 +257,7 @@ pub spec fn Ledger.listed_count(self) -> Int {
 }
 
 spec fn Ledger.listed_for(self, number: LoanNumber, loan: Loan) -> Int {
-  @returned_to(number).size + if loan.is_listed() { loan.positions.size() } else { 0 }
+  @returned_to(number).size + if loan.positions.is_listed() { loan.positions.size() } else { 0 }
 }
 
 // Whether a position is out under this loan.

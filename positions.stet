@@ -126,7 +126,7 @@ pub fn Positions.push_to(self, edit list: List<Size>) {
 // Returns these positions apart from some, as a list with no spare room.
 pub fn Positions.without(self, removed: [Size]) -> Positions {
   proved require has_no_repeats(@list())
-  claim result.blocks() is none and has_no_repeats(result.list())
+  claim result.is_listed() and has_no_repeats(result.list())
   claim every position: Int {
     result.list().has(position) == (@list().has(position) and not removed.has(position))
   }
@@ -155,7 +155,7 @@ pub fn Positions.without(self, removed: [Size]) -> Positions {
 
 fn Positions.filter(self, is_kept: pure fn(Size) -> Bool) -> Positions {
   proved require has_no_repeats(@list())
-  claim result.blocks() is none and has_no_repeats(result.list())
+  claim result.is_listed() and has_no_repeats(result.list())
   claim every position: Size {
     result.list().has(position) == (@list().has(position) and is_kept(position))
   }
@@ -248,7 +248,7 @@ pub fn Positions.first_shared(self, other: Blocks) -> Size? {
 
 // Returns how many comparisons `first_shared` makes.
 pub fn Positions.comparison_count(self) -> Size {
-  if @blocks() is none { @size() } else { 1 }
+  if @is_listed() { @size() } else { 1 }
 }
 
 // Returns the positions as a stride, if they're kept as one.
@@ -269,6 +269,9 @@ pub fn Positions.blocks(self) -> Blocks? {
   }
 }
 
+// Whether the positions take room for each one.
+pub fn Positions.is_listed(self) -> Bool { @form is :listed(_) | :joined(_) }
+
 pub fn Positions.is_joined(self) -> Bool { @form is :joined(_) }
 
 // Returns the loan that the position at an index is out under, in a piece that has this loan.
@@ -277,6 +280,9 @@ pub fn Positions.loan_at(self, index: Int, loan: LoanNumber) -> LoanNumber {
 
   if @form is :joined(origins) { origins[index].loan } else { loan }
 }
+
+// This is `is_listed`, for a `proved require`. If one calls ordinary code, a user's release fails.
+pub spec fn Positions.has_list(self) -> Bool { @form is :listed(_) | :joined(_) }
 
 pub spec fn Positions.list(self) -> [Int] { @form.list() }
 
