@@ -156,7 +156,7 @@ fn main() {
 | `:already_out(position)` | Another piece has that position. |
 | `:out_of_bounds(position)` | There's no such position. |
 | `:repeated(position)` | A list has it twice. |
-| `:bad_step(step)` | The step is below 1. |
+| `:bad_step(step)` | The step is below 1. To go backward, list the positions. |
 | `:ends_before_start` | The selection, or one of a tile's ranges, ends before it starts. |
 | `:bad_width(width)` | The blocks' width is below 1, or above their step. |
 | `:bad_row_length(row_length)` | A tile's row length is below 1. |
@@ -181,7 +181,7 @@ fn main() {
 | `deal(count)` | Deals all the items into that many pieces, like cards. |
 | `extract(selection)` | Moves the selected items into a new piece, or fails with a Refusal. |
 | `cut(row_length, height, width)` | Moves all the items into Tiles, left to right and then top to bottom, and leaves the piece empty. Those at the right and bottom edges are smaller where they have to be. A Tile has a `piece`, its first `row` and `column`, and its `height` and `width`. It fails with a CutRefusal, and the piece is as it was: `:bad_row_length(n)`, `:bad_height(n)` or `:bad_width(n)` for a number below 1, or `:short_row(items_left_over)`. |
-| `join(other)` | Moves the other piece's items to the end of this one, and uses that piece up. Every item keeps its position, so nothing is sorted. The pieces can be of different loans, and either can be empty. If different arrays lent them, it fails with a ForeignPiece, whose `piece` is `other` again, and this piece is as it was. |
+| `join(other)` | Moves the other piece's items to the end of this one, and uses that piece up. Every item keeps its position, so nothing is sorted. The pieces can be of different loans, and either can be empty. If different arrays lent them, even if one is empty, it fails with a ForeignPiece, whose `piece` is `other` again, and this piece is as it was. |
 
 A piece is divided by its own indexes, which start at 0, and not by the array's positions, so the "position" that a refused `extract` names is an index too, and a Tile's `row` and `column` are counted in the piece that was cut. Neither a piece nor an array can be copied, so giving a piece back twice doesn't compile. If you drop a piece, or pass on a failure while you hold one, its positions stay out, and the array can't be recovered.
 
