@@ -1,4 +1,5 @@
 // Lends almost all of an array again and again, and checks that it stays within its room.
+// memory.tests weighs smaller arrays and their pieces.
 
 import lending { LendingArray, Piece, Selection }
 import tasks

@@ -1,4 +1,5 @@
-// Asks for selections that clash while much is out, and checks that the refusals are quick.
+// Times refusals on arrays of millions of items, for clashes that are early and distant.
+// refusal_speed.tests counts their steps, on smaller arrays.
 
 import lending { LendingArray, Selection }
 import tasks
@@ -30,6 +31,37 @@ fn ask_often(array: LendingArray<Int>, selection: Selection, times: Int, clash: 
   }
 }
 
+// Asks for blocks whose runs drift by one, and so meet a loan's only after two thousand of them.
+fn refuse_blocks() {
+  var array = LendingArray(List.filled(10_000_000, 0))
+  started = Clock.monotonic()
+  _ = array.lend(Selection.blocks(1000, 4000))
+  lent = Clock.monotonic()
+  for _ in 0..1000 {
+    _ = array.lend(Selection.blocks(1000, 4001, start: 1000)) catch :already_out(8_008_000) {
+      continue
+    }
+
+    panic("the clash was missed")
+  }
+
+  (lending_took, refusing_took) = (lent - started, Clock.monotonic() - lent)
+  Console.print("lending blocks: {lending_took}, and a thousand refusals: {refusing_took}")
+  if refusing_took >= lending_took { panic("the refusals took longer than the loan") }
+}
+
+// Asks many times for a stride whose only clash is at its far end.
+fn refuse_a_stride() {
+  size = 10_000_000
+  var array = LendingArray(List.filled(size, 0))
+  _ = array.lend(Selection.positions([2, 0]))
+  _ = array.lend(Selection.every_nth(2, start: 4))
+  _ = array.lend(Selection.range(size - 1, size))
+  within_a_second("a distant clash of strides", () => {
+    ask_often(array, Selection.every_nth(2, start: 1), 1_000_000, clash: size - 1)
+  })
+}
+
 fn main() {
   var listed = fresh()
   _ = listed.lend(Selection.positions(List.filled_by(300_000, n => 2 * n)))
@@ -50,4 +82,7 @@ fn main() {
   within_a_second("a distant clash", () => {
     ask_often(quiet, Selection.range(1, 2_000_000), 1_000_000, clash: 1_999_999)
   })
+
+  refuse_a_stride()
+  refuse_blocks()
 }

@@ -81,41 +81,6 @@ fn split_list(edit array: LendingArray<Int>) -> List<Piece<Int>> {
   List.filled_by(size / 10, _ => piece.split_off(piece.size() - 10))
 }
 
-// Asks for blocks whose runs drift by one, and so meet a loan's only after two thousand of them.
-fn refuse_blocks() {
-  var array = LendingArray(List.filled(size, 0))
-  started = Clock.monotonic()
-  _ = array.lend(Selection.blocks(1000, 4000))
-  lent = Clock.monotonic()
-  for _ in 0..1000 {
-    _ = array.lend(Selection.blocks(1000, 4001, start: 1000)) catch :already_out(8_008_000) {
-      continue
-    }
-
-    panic("the clash was missed")
-  }
-
-  (lending_took, refusing_took) = (lent - started, Clock.monotonic() - lent)
-  Console.print("lending blocks: {lending_took}, and a thousand refusals: {refusing_took}")
-  if refusing_took >= lending_took { panic("the refusals took longer than the loan") }
-}
-
-// Asks many times for a stride whose only clash is at its far end.
-fn refuse_often() {
-  var array = LendingArray(List.filled(size, 0))
-  _ = array.lend(Selection.positions([2, 0]))
-  _ = array.lend(Selection.every_nth(2, start: 4))
-  _ = array.lend(Selection.range(size - 1, size))
-  started = Clock.monotonic()
-  for _ in 0..1_000_000 {
-    if array.refusal(Selection.every_nth(2, start: 1)) != :already_out(size - 1) {
-      panic("the clash was missed")
-    }
-  }
-
-  Console.print("a million refusals: {(Clock.monotonic() - started).ms()} ms")
-}
-
 fn main() {
   try_pattern("4 ranges", (edit array) => ranges(edit array, size / 4))
   try_pattern("a million ranges", (edit array) => ranges(edit array, 10))
@@ -166,6 +131,4 @@ fn main() {
     "joined and split a million times",
     (edit array) => join_and_split_by_turns(edit array),
   )
-  refuse_often()
-  refuse_blocks()
 }

@@ -1,3 +1,5 @@
+// Weighs arrays and their pieces. memory_large.stet does that at full size, in a built program.
+
 import lending { LendingArray, Piece, Selection }
 import runtime
 import tasks
