@@ -1,11 +1,11 @@
-fn positions_of(blocks: Blocks) -> List<Int> {
+fn spelled_out(blocks: Blocks) -> List<Int> {
   List.filled_by(blocks.size, index => Int(blocks.at(index)))
 }
 
 test "the end cuts the last run short" {
-  expect positions_of(Blocks(1, 12, 5, 2)) == [1, 2, 6, 7, 11]
-  expect positions_of(Blocks(1, 11, 5, 2)) == [1, 2, 6, 7]
-  expect positions_of(Blocks(4, 2, 5, 2)) == []
+  expect spelled_out(Blocks(1, 12, 5, 2)) == [1, 2, 6, 7, 11]
+  expect spelled_out(Blocks(1, 11, 5, 2)) == [1, 2, 6, 7]
+  expect spelled_out(Blocks(4, 2, 5, 2)) == []
 }
 
 test "all small blocks have the positions, and meet where, a search says that they do" {
@@ -26,7 +26,7 @@ test "all small blocks have the positions, and meet where, a search says that th
   }
 
   for (a, in_a) in all {
-    expect positions_of(a) == in_a
+    expect spelled_out(a) == in_a
     for position in 0..70 { expect a.index_of(position) == in_a.find(position) }
     for (b, in_b) in all {
       expect a.first_shared(b) == in_a.first_where(position => in_b.has(position))

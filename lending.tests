@@ -1,11 +1,9 @@
+import ./test/helpers { tickets }
+import ./test/samples { numbered }
+
 // Each item is ten times its position.
 fn tens(size: Size) -> LendingArray<Int> {
   LendingArray(List.filled_by(size, position => position * 10))
-}
-
-// Each item is its position.
-fn numbered(size: Size) -> LendingArray<Int> {
-  LendingArray(List.filled_by(size, position => position))
 }
 
 test "a piece's changes come back at the positions that it was lent from" {
@@ -139,10 +137,8 @@ test "an empty piece holds nothing up" {
   expect array.recover() succeeds
 }
 
-unique type Ticket { holder: Text }
-
 test "items that can't be copied are lent" {
-  var array = LendingArray<Ticket>.new([Ticket { holder: "Ann" }, Ticket { holder: "Bo" }])
+  var array = tickets()
   var piece = array.lend(Selection.range(1, 2))
   piece.items()[0].holder.add("b")
   array.give_back(piece)

@@ -1,9 +1,6 @@
-import lending { CutRefusal, LendingArray, Selection, Tile }
-
-// Each item is its position.
-fn numbered(size: Size) -> LendingArray<Int> {
-  LendingArray(List.filled_by(size, position => position))
-}
+import lending { CutRefusal, Selection, Tile }
+import ./helpers { tickets }
+import ./samples { numbered }
 
 fn items_of(tiles: [Tile<Int>]) -> List<List<Int>> { tiles.map(tile => copy tile.piece.items()) }
 
@@ -52,10 +49,8 @@ test "extreme numbers don't overflow a cut" {
   expect piece.cut(3, most, most) is [Tile { row: 0, column: 0, height: 2, width: 3, .. }]
 }
 
-unique type Ticket { holder: Text }
-
 test "items that can't be copied are cut" {
-  var array = LendingArray<Ticket>.new([Ticket { holder: "Ann" }, Ticket { holder: "Bo" }])
+  var array = tickets()
   var piece = array.lend(Selection.range(0, 2))
   var tiles = piece.cut(2, 1, 1)
   tiles[1].piece.items()[0].holder.add("b")

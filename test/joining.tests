@@ -1,16 +1,6 @@
-import lending { ForeignPiece, LendingArray, Piece, Selection }
-
-// Each item is its position.
-fn numbered(size: Size) -> LendingArray<Int> {
-  LendingArray(List.filled_by(size, position => position))
-}
-
-// Returns a piece's positions, once it has checked that each still has its own item.
-fn positions_of(piece: Piece<Int>) -> List<Int> {
-  positions = List.filled_by(piece.size(), index => Int(piece.position(index)))
-  expect piece.items() == positions
-  positions
-}
+import lending { ForeignPiece, Selection }
+import ./helpers { positions_of, tickets }
+import ./samples { numbered }
 
 test "a split piece is joined again" {
   var array = numbered(8)
@@ -116,10 +106,8 @@ test "a joined piece is only accepted by the array that lent it" {
   expect twin.give_back(piece) fails ForeignPiece { .. }
 }
 
-unique type Ticket { holder: Text }
-
 test "items that can't be copied are joined" {
-  var array = LendingArray<Ticket>.new([Ticket { holder: "Ann" }, Ticket { holder: "Bo" }])
+  var array = tickets()
   var piece = array.lend(Selection.range(1, 2))
   piece.join(array.lend(Selection.range(0, 1)))
   piece.items()[0].holder.add("b")

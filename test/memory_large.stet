@@ -3,18 +3,17 @@
 
 import lending { LendingArray, Piece, Selection }
 import tasks
+import ./samples { numbered }
 
 const size = 100_000
 const limits = tasks.Limits { memory: 50 * 1024 * 1024 }
-
-fn numbered() -> LendingArray<Int> { LendingArray(List.filled_by(size, position => position)) }
 
 fn give_back(edit array: LendingArray<Int>, take piece: Piece<Int>) {
   array.give_back(piece) catch refused { panic("{refused}") }
 }
 
 fn keep_the_last_of_each_list() {
-  var array = numbered(), kept = List<Piece<Int>>()
+  var array = numbered(size), kept = List<Piece<Int>>()
   for round in 0..4000 {
     var piece = array.lend(Selection.positions(List.filled_by(size - round, n => n)))
     kept.push(piece.split_off(piece.size() - 1))
@@ -30,7 +29,7 @@ fn keep_the_last_of_each_list() {
 }
 
 fn gather_the_first_of_each_list() {
-  var array = numbered()
+  var array = numbered(size)
   var gathered = array.lend(Selection.range(0, 0))
   for round in 0..1000 {
     left = size - round

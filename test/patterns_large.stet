@@ -1,6 +1,7 @@
 // Lends ten million items in several patterns, and checks that each comes back to its place.
 
 import lending { LendingArray, Piece, Selection }
+import ./samples { numbered }
 
 const size = 10_000_000
 
@@ -10,7 +11,7 @@ fn try_pattern(
   lend_all: fn(edit LendingArray<Int>) -> List<Piece<Int>> fails lending.Refusal,
 ) {
   started = Clock.monotonic()
-  var array = LendingArray(List.filled_by(size, position => position))
+  var array = numbered(size)
   var pieces = lend_all(edit array)
   pieces.parallel_each((_, edit piece) => {
     for edit item in piece.items() { item *= 2 }
