@@ -29,7 +29,7 @@ pub unique type LendingArray<T: Owned> {
 
   // A slot is empty while its position is out.
   slots: List<T?>,
-  ledger: Ledger,
+  internal readonly ledger: Ledger,
   pub readonly out_count: Size,
 }
   claim @out_count == @slots.count(slot => slot is none)
