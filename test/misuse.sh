@@ -3,19 +3,13 @@
 # see that, so this adds the package to a project of its own, as a user would, and tries each line.
 set -eu
 
-package=$PWD
-project=$(mktemp -d)
-trap 'rm -rf "$project"' EXIT
-cd "$project"
-cp "$package/package.stet" .
-stet add "$package" local/lending > output 2>&1 || { cat output; exit 1; }
-echo '  may use Random' >> package.stet
+. test/user_project.sh
 status=0
 declarations=
 
 # Checks a program that ends with this line. `array` has lent `piece`, and `other` has lent `foreign`.
 check() {
-  cat > main.stet <<END
+  cat > src/main.stet <<END
 import local/lending { LendingArray, Piece, Selection }
 
 fn main() {
@@ -26,7 +20,7 @@ fn main() {
 
 $declarations
 END
-  stet check main.stet > output 2>&1
+  stet check src/main.stet > output 2>&1
 }
 
 report() {
@@ -41,7 +35,7 @@ allow() { check "$1" || report "This should compile: $1"; }
 refuse() {
   if check "$2"; then report "This shouldn't compile: $2"; return; fi
   errors=$(sed -n 's/^\([^:]*:[0-9]*\):[0-9]*: error: \([a-z-]*\):.*/\1 \2/p' output | sort -u)
-  [ "$errors" = "main.stet:6 $1" ] || report "This should be refused as $1: $2"
+  [ "$errors" = "src/main.stet:6 $1" ] || report "This should be refused as $1: $2"
 }
 
 # A copy of a piece would hold the same positions.

@@ -2,27 +2,23 @@
 # Runs README.md's examples, just as they're written there, and checks what they print.
 set -eu
 
-readme=$PWD/README.md
-project=$(mktemp -d)
-trap 'rm -rf "$project"' EXIT
-cp -R ./*.stet proofs "$project"
-cd "$project"
+. test/user_project.sh
 status=0
 
 # Runs the example below this heading. Its standard input is what that should print.
 example() {
-  rm -rf example && mkdir example
+  rm -f src/main.tests
   cat > expected
   awk -v heading="$1" '
     /^#/ { is_below = ($0 == heading) }
     /^```$/ { is_code = 0 }
-    is_below && is_code { sub("local/lending", "lending"); print }
+    is_below && is_code { print }
     /^```stet$/ { is_code = 1 }
-  ' "$readme" > example/main.stet
-  if [ ! -s example/main.stet ]; then
+  ' "$package/README.md" > src/main.stet
+  if [ ! -s src/main.stet ]; then
     echo "README.md has no example below \"$1\"."
     status=1
-  elif ! stet run example/main.stet > printed 2> errors || ! diff expected printed; then
+  elif ! stet run src/main.stet > printed 2> errors || ! diff expected printed; then
     echo "The example below \"$1\" went wrong."
     cat errors
     status=1
@@ -31,8 +27,8 @@ example() {
 
 # Runs the tests on its standard input, which can call the last example's functions.
 test_example() {
-  cat > example/main.tests
-  stet test --thorough example/main.tests > errors 2>&1 || { cat errors; status=1; }
+  cat > src/main.tests
+  stet test --thorough src/main.tests > errors 2>&1 || { cat errors; status=1; }
 }
 
 example '# lending' <<'END'
