@@ -146,7 +146,7 @@ fn Blocks.first_start_in(self, other: Blocks) -> Size? {
 }
 
 // Returns the first position of each run.
-fn Blocks.run_starts(self) -> Stride {
+pub fn Blocks.run_starts(self) -> Stride {
   claim every position: Int {
     result.has(position) == (@has(position) and (position - @start) % @step == 0)
   }

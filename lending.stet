@@ -162,7 +162,7 @@ fn LendingArray.free_prefix(self, positions: Positions) -> Size {
     every index in 0..result { not @is_out(positions.list()[index]) }
   }
 
-  blocks = positions.blocks() else return 0
+  blocks = positions.as_blocks() else return 0
 
   // Comparing a few positions with many loans, or long lists, is slower than looking at their
   // slots.

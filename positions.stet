@@ -12,6 +12,10 @@ pub type Positions { form: Form }
   claim @form is :joined(_) or has_no_repeats(@form.list())
   claim every position in @form.list() { 0 <= position <= 1 << 56 }
 
+// A stride is blocks of width 1, but has a form of its own, for two reasons. Finding its position
+// at an index takes no division. And any evenly spaced part of it is a stride too, so it can be
+// dealt or split without listing its positions.
+//
 // Joined positions can be of several loans. Those are kept here, and not in a field of the piece,
 // so that they take no room in a piece that was never joined.
 type Form = strided(Stride) | blocked(Blocks) | listed(List<Size>) | joined(List<Origin>)
@@ -20,7 +24,7 @@ type Form = strided(Stride) | blocked(Blocks) | listed(List<Size>) | joined(List
 type Origin { position: Size, loan: LoanNumber }
 
 pub fn Positions.strided(stride: Stride) -> Positions {
-  claim result.list() == stride.list() and result.stride() == stride
+  claim result.list() == stride.list() and result.form == :strided(stride)
 
   Positions { form: :strided(stride) }
 }
@@ -72,12 +76,12 @@ pub fn Positions.pick(self, indexes: Positions) -> Positions {
     every i, index in indexes.list() { result.loan_at(i, loan) == @loan_at(index, loan) }
   }
 
-  if @stride() is some(stride) and indexes.stride() is some(spaced) {
+  if @form is :strided(stride) and indexes.form is :strided(spaced) {
     return Positions.strided(stride.pick(spaced))
   }
 
   // Blocks of a range are blocks too.
-  if @stride() is some(range) and range.step == 1 and indexes.form is :blocked(blocks) {
+  if @form is :strided(range) and range.step == 1 and indexes.form is :blocked(blocks) {
     if blocks.size > 0 { return Positions.blocked(blocks.shifted(range.start)) }
   }
 
@@ -251,15 +255,8 @@ pub fn Positions.comparison_count(self) -> Size {
   if @is_listed() { @size() } else { 1 }
 }
 
-// Returns the positions as a stride, if they're kept as one.
-pub fn Positions.stride(self) -> Stride? {
-  claim if result is some(stride) { @list() == stride.list() }
-
-  if @form is :strided(stride) { stride } else { none }
-}
-
-// Returns the positions as blocks, unless they're kept as a list.
-pub fn Positions.blocks(self) -> Blocks? {
+// Returns the positions as blocks, of which a stride is one kind, unless they're kept as a list.
+pub fn Positions.as_blocks(self) -> Blocks? {
   claim if result is some(blocks) { @list() == blocks.list() }
 
   match @form {

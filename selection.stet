@@ -152,6 +152,7 @@ internal fn resolve(selection: Selection, size: Size) -> Positions fails Refusal
   }
 }
 
+// A stride is blocks of width 1, and has just their faults.
 fn resolve_strided(strided: Strided, size: Size) -> Stride fails Refusal {
   spec selection = Selection.strided(strided)
   claim succeeds == selection.fits(size)
@@ -161,24 +162,12 @@ fn resolve_strided(strided: Strided, size: Size) -> Stride fails Refusal {
 
   claim if fails reason { selection.has_flaw(reason, size) }
 
-  step = Step.of(strided.step) else fail :bad_step(strided.step)
-  start = strided.start
-  if strided.end is some(given) and given < start { fail :ends_before_start }
-  end = strided.end else size
-  if end <= start { return Stride(0, 0) }
-  prove selection.has(start, size)
-  if not 0 <= start < size { fail :out_of_bounds(start) }
-  if end <= size { return Stride(start, end, step) }
-
-  // An end that's past the array does no harm if the stride steps over all that lies between.
-  inside = Stride(start, size, step)
-  next = start + i128(inside.size) * step
-  prove if next < end { selection.has(next, size) }
-  if next < end { fail :out_of_bounds(Int(next)) }
-  inside
+  Strided { start, end, step } = strided
+  resolve_blocked(Blocked { start, end, step, width: 1 }, size).run_starts()
 }
 
-fn resolve_blocked(blocked: Blocked, size: Size) -> Blocks fails Refusal {
+// It's inline so that a stride doesn't pay for a width.
+inline fn resolve_blocked(blocked: Blocked, size: Size) -> Blocks fails Refusal {
   spec selection = Selection.blocked(blocked)
   claim succeeds == selection.fits(size)
   claim if succeeds {
