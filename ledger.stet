@@ -1,12 +1,10 @@
 // The loans that an array has open, each with the positions that it was lent.
 
 import ./blocks { Blocks }
+import ./origins { LoanNumber, Origins }
 import ./positions { Positions, has_no_repeats }
 
 must only panic explicitly
-
-// Names a loan. Every part of a divided piece has the number of the loan that it came from.
-pub type LoanNumber = Int
 
 // A loan stays open until all of its positions are back. They aren't removed as each part returns,
 // so a position that a loan has may be out, and one that no loan has isn't.
@@ -30,7 +28,6 @@ pub type Ledger {
       if loan.out.has(position) { loan.positions.list().has(position) }
     }
   }
-  claim every _, loan in @loans { has_no_repeats(loan.positions.list()) }
   claim every number, returned in @returned {
     @loans.get(number) is some(loan)
       and loan.positions.is_listed()
@@ -47,7 +44,6 @@ pub fn Ledger.new() -> Ledger {
 pub fn Ledger.loan_count(self) -> Size { @loans.size }
 
 pub fn Ledger.open(edit self, positions: Positions) -> LoanNumber {
-  proved require has_no_repeats(positions.list())
   claim @out_count() == (old self).out_count() + positions.list().size
   claim if (old self).is_valid() { @is_valid() }
   claim every position in positions.list() { @awaits(result, position) }
@@ -72,9 +68,44 @@ pub fn Ledger.open(edit self, positions: Positions) -> LoanNumber {
 // This is a function so that proved.stet can allow this one panic, and no other.
 pub fn too_many_loans() -> never { panic("an array has made more loans than an Int can count") }
 
+// Records that a piece's positions are back.
+pub fn Ledger.settle(edit self, take origins: Origins) {
+  spec places = (old origins).list()
+  spec was_awaited = (old self).is_valid()
+    and has_no_repeats(places)
+    and every index, place in places { (old self).awaits((old origins).loan_at(index), place) }
+  claim if was_awaited { @is_valid() }
+  claim @out_count() == (old self).out_count() - places.size
+  claim if was_awaited {
+    every other: LoanNumber, position: Int {
+      if (old self).awaits(other, position) and not places.has(position) {
+        @awaits(other, position)
+      }
+    }
+  }
+
+  match origins.into_form() {
+    :strided(number, stride) => @settle_loan(number, Positions.strided(stride))
+    :blocked(number, blocks) => @settle_loan(number, Positions.blocked(blocks))
+    :listed(number, list) => @settle_loan(number, Positions.listed(list))
+    :joined(joined) => for index, origin in joined {
+      invariant if was_awaited {
+        @is_valid() and every other: LoanNumber, position: Int {
+          if (old self).awaits(other, position) and not places[..index].has(position) {
+            @awaits(other, position)
+          }
+        }
+      }
+
+      // The earlier rounds settled other positions, so this one is still out.
+      prove if was_awaited { @awaits(origin.loan, places[index]) }
+      @settle_loan(origin.loan, Positions.listed([origin.position]))
+    }
+  }
+}
+
 // Records that some of a loan's positions are back, and closes the loan if they're its last.
-pub fn Ledger.settle(edit self, number: LoanNumber, positions: Positions) {
-  proved require has_no_repeats(positions.list())
+fn Ledger.settle_loan(edit self, number: LoanNumber, positions: Positions) {
   spec was_awaited = (old self).can_settle(number, positions)
   claim if was_awaited { @is_valid() }
   claim @out_count() == (old self).out_count() - positions.list().size
@@ -123,7 +154,6 @@ fn Ledger.close(edit self, number: LoanNumber) {
 
 // Records that some of a list's positions are back, while others are still out.
 fn Ledger.settle_listed(edit self, number: LoanNumber, positions: Positions) {
-  proved require has_no_repeats(positions.list())
   proved require @loans.get(number) is some(open)
     and open.positions.has_list()
     and positions.list().size < open.out_count
@@ -173,37 +203,6 @@ fn Ledger.settle_listed(edit self, number: LoanNumber, positions: Positions) {
   }
 
   prove if was_awaited { @loans[number].is_valid(@returned_to(number)) }
-}
-
-// Records that a piece's positions are back, one at a time, since they may be of several loans.
-pub fn Ledger.settle_each(edit self, loan: LoanNumber, positions: Positions) {
-  spec places = positions.list()
-  spec was_awaited = (old self).is_valid()
-    and has_no_repeats(places)
-    and every index, place in places { (old self).awaits(positions.loan_at(index, loan), place) }
-  claim if was_awaited { @is_valid() }
-  claim @out_count() == (old self).out_count() - places.size
-  claim if was_awaited {
-    every other: LoanNumber, position: Int {
-      if (old self).awaits(other, position) and not places.has(position) {
-        @awaits(other, position)
-      }
-    }
-  }
-
-  for index in 0..positions.size() {
-    invariant if was_awaited {
-      @is_valid() and every other: LoanNumber, position: Int {
-        if (old self).awaits(other, position) and not places[..index].has(position) {
-          @awaits(other, position)
-        }
-      }
-    }
-
-    // The earlier rounds settled other positions, so this one is still out.
-    prove if was_awaited { @awaits(positions.loan_at(index, loan), places[index]) }
-    @settle(positions.loan_at(index, loan), Positions.listed([positions.at(index)]))
-  }
 }
 
 // Returns the lowest position that some blocks share with any open loan.

@@ -6,6 +6,7 @@ pub module
 import uuid { Uuid }
 import ./grid
 import ./ledger { Ledger, lists_little }
+import ./origins { Origins }
 import ./piece as pieces
 import ./positions { Positions }
 import ./selection as selections
@@ -97,7 +98,7 @@ pub inline fn LendingArray.lend(edit self, selection: Selection) -> Piece<T> fai
   positions = @free_positions(selection)
   items = move_out(edit @slots, positions)
   @out_count += items.size
-  Piece(@id, @ledger.open(positions), positions, items)
+  Piece(@id, Origins(@ledger.open(positions), positions), items)
 }
 
 // Returns why `lend` would refuse a selection, or none if it wouldn't. Nothing is moved.
@@ -120,8 +121,6 @@ fn LendingArray.free_positions(self, selection: Selection) -> Positions fails Re
   claim if succeeds {
     selection.fits(@size()) and selection.is_listed_by(result.list(), @size())
   }
-
-  claim if succeeds { not result.is_joined() }
 
   positions = selections.resolve(selection, @size())
   if @first_out(positions) is some(position) { fail :already_out(position) }
@@ -203,14 +202,10 @@ pub fn LendingArray.give_back(edit self, take piece: Piece<T>) fails ForeignPiec
   }
 
   if not @is_lender_of(piece) { fail ForeignPiece { piece } }
-  (loan, positions, items) = piece.into_parts()
-  move_in(edit @slots, positions, items)
-  @out_count -= positions.size()
-  if positions.is_joined() {
-    @ledger.settle_each(loan, positions)
-  } else {
-    @ledger.settle(loan, positions)
-  }
+  (origins, items) = piece.into_parts()
+  move_in(edit @slots, origins, items)
+  @out_count -= origins.size()
+  @ledger.settle(origins)
 }
 
 pub fn LendingArray.is_lender_of(self, piece: Piece<T>) -> Bool { piece.lender == @id }

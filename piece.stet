@@ -3,7 +3,7 @@
 import uuid { Uuid }
 import ./blocks { lists_its_runs }
 import ./grid { Area, CutRefusal, Grid }
-import ./ledger { LoanNumber }
+import ./origins { LoanNumber, Origins }
 import ./positions { Positions, has_no_repeats }
 import ./selection as selections { Refusal, Selection }
 import ./slots { filled_positions, into_slots, move_out }
@@ -15,17 +15,13 @@ must only panic explicitly
 // back twice. If it's dropped, its positions stay out for good.
 pub unique type Piece<T: Owned> {
   internal readonly lender: Uuid,
-
-  // The loan that the items came from. It's ignored if the positions are joined, since each of
-  // those has its own.
-  internal readonly loan: LoanNumber,
-  internal readonly positions: Positions,
+  internal readonly origins: Origins,
   internal readonly contents: List<T>,
 
   // How many items its lists have room for, since a List keeps its room when it's split.
   room: Size,
 }
-  claim @contents.size == @positions.list().size
+  claim @contents.size == @origins.list().size
   claim @room <= 2 * @contents.size
 
 // A piece that was cut from another, with the first row and column that it had there. Its items go
@@ -46,20 +42,15 @@ ForeignPiece<T: Owned> is Shown {
   fn text(self) -> Text { "the piece was lent by another array" }
 }
 
-internal fn Piece.new(
-  lender: Uuid,
-  loan: LoanNumber,
-  take positions: Positions,
-  take contents: List<T>,
-) -> Piece<T> {
-  proved require contents.size == positions.list().size
+internal fn Piece.new(lender: Uuid, take origins: Origins, take contents: List<T>) -> Piece<T> {
+  proved require contents.size == origins.list().size
 
-  Piece { lender, loan, room: contents.size, positions, contents }
+  Piece { lender, room: contents.size, origins, contents }
 }
 
-internal fn Piece.into_parts(take self) -> (LoanNumber, Positions, List<T>) {
-  Piece { loan, positions, contents, .. } = take self
-  (loan, positions, contents)
+internal fn Piece.into_parts(take self) -> (Origins, List<T>) {
+  Piece { origins, contents, .. } = take self
+  (origins, contents)
 }
 
 pub fn Piece.size(self) -> Size {
@@ -77,7 +68,7 @@ pub fn Piece.position(self, index: Int) -> Size {
   require 0 <= index < @size()
   claim result == @places()[index]
 
-  @positions.at(index)
+  @origins.position_at(index)
 }
 
 // Moves the items from this index on into a new piece.
@@ -87,11 +78,11 @@ pub fn Piece.split_off(edit self, index: Int) -> Piece<T> {
   claim @places() == (old self).places()[..index]
     and result.places() == (old self).places()[index..]
 
-  tail = Piece(@lender, @loan, @positions.split_off(index), @contents.split_off(index))
+  tail = Piece(@lender, @origins.split_off(index), @contents.split_off(index))
 
   // Shrinking moves the items that stay, so it waits until more than that have been split off.
   if 2 * index < @room {
-    @positions.shrink_to_fit()
+    @origins.shrink_to_fit()
     @contents.shrink_to_fit()
     @room = index
   }
@@ -109,10 +100,10 @@ pub fn Piece.deal(take self, count: Size) -> List<Piece<T>> {
     every part in result { part.indexes_in(old self).is_sorted() }
   }
 
-  Piece { lender, loan, positions, contents, .. } = take self
+  Piece { lender, origins, contents, .. } = take self
   var slots = into_slots(contents), parts = List<Piece<T>>()
   for hand in 0..count {
-    invariant parts.size == hand and slots.size == positions.list().size
+    invariant parts.size == hand and slots.size == origins.list().size
 
     // Each hand so far has just its own items.
     invariant every earlier, part in parts { part.is_dealt_from(old self, earlier, count) }
@@ -126,10 +117,10 @@ pub fn Piece.deal(take self, count: Size) -> List<Piece<T>> {
       if index % count >= hand { identical(slots[index], some(item)) }
     }
 
-    stride = Stride(hand, positions.size(), count)
-    proof lists_one_hand(stride, hand, positions.list().size, count)
+    stride = Stride(hand, origins.size(), count)
+    proof lists_one_hand(stride, hand, origins.list().size, count)
     indexes = Positions.strided(stride)
-    part = Piece(lender, loan, positions.pick(indexes), move_out(edit slots, indexes))
+    part = Piece(lender, origins.pick(indexes), move_out(edit slots, indexes))
     prove part.is_dealt_from(old self, hand, count)
     proof lists_its_positions(stride)
     prove if (old self).is_valid() { part.indexes_in(old self) == indexes.list() }
@@ -163,9 +154,9 @@ pub fn Piece.extract(edit self, selection: Selection) -> Piece<T> fails Refusal 
 
   chosen = selections.resolve(selection, @size())
   var slots = into_slots(@contents.take())
-  extracted = Piece(@lender, @loan, @positions.pick(chosen), move_out(edit slots, chosen))
+  extracted = Piece(@lender, @origins.pick(chosen), move_out(edit slots, chosen))
   kept = filled_positions(slots)
-  self = Piece(@lender, @loan, @positions.pick(kept), move_out(edit slots, kept))
+  self = Piece(@lender, @origins.pick(kept), move_out(edit slots, kept))
   prove if (old self).is_valid() { @indexes_in(old self) == kept.list() }
   extracted
 }
@@ -204,12 +195,12 @@ pub fn Piece.cut(edit self, row_length: Int, height: Int, width: Int) -> List<Ti
   grid = Grid { size: @size(), row_length, height, width }
   if grid.refusal() is some(reason) { fail reason }
 
-  empty = Piece<T>.new(@lender, @loan, Positions.listed([]), [])
-  Piece { lender, loan, positions, contents, .. } = replace(edit self, empty)
+  empty = Piece<T>.new(@lender, @origins.pick(Positions.listed([])), [])
+  Piece { lender, origins, contents, .. } = replace(edit self, empty)
   var slots = into_slots(contents), tiles = List<Tile<T>>()
   tiles.reserve_exact(grid.tile_count())
   for number in 0..grid.tile_count() {
-    invariant tiles.size == number and slots.size == positions.list().size
+    invariant tiles.size == number and slots.size == origins.list().size
     invariant every earlier, tile in tiles { tile.is_cut_from(old self, grid, earlier) }
     invariant if (old self).is_valid() {
       every tile in tiles { tile.piece.indexes_in(old self).is_sorted() }
@@ -222,7 +213,7 @@ pub fn Piece.cut(edit self, row_length: Int, height: Int, width: Int) -> List<Ti
     (area, blocks) = grid.tile(number)
     proof lists_its_runs(blocks)
     indexes = Positions.blocked(blocks)
-    piece = Piece(lender, loan, positions.pick(indexes), move_out(edit slots, indexes))
+    piece = Piece(lender, origins.pick(indexes), move_out(edit slots, indexes))
     prove if (old self).is_valid() { piece.indexes_in(old self) == indexes.list() }
     tiles.push(Tile {
       piece,
@@ -261,25 +252,25 @@ pub fn Piece.join(edit self, take other: Piece<T>) fails ForeignPiece<T> {
   }
 
   if other.lender != @lender { fail ForeignPiece { piece: other } }
-  (loan, positions, items) = other.into_parts()
+  (origins, items) = other.into_parts()
 
   // The lists grow by half. If they doubled, a small split would shrink them again, and joining and
   // splitting by turns would move every item each time.
   size = @size() + items.size
   if size > @room { @room = max(size, @size() + @size() / 2) }
-  @positions.join(@loan, positions, loan, @room)
+  @origins.join(origins, @room)
   @contents.reserve_exact(@room - @contents.size)
   @contents.append(items)
 }
 
 // The position of each item, in order.
-pub spec fn Piece.places(self) -> [Int] { @positions.list() }
+pub spec fn Piece.places(self) -> [Int] { @origins.list() }
 
 // The loan that the item at an index came from.
 pub spec fn Piece.loan_at(self, index: Int) -> LoanNumber {
   require 0 <= index < @size()
 
-  @positions.loan_at(index, @loan)
+  @origins.loan_at(index)
 }
 
 // Whether a piece has no position twice. `join` can't see that two pieces are apart, so this isn't

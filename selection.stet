@@ -125,7 +125,6 @@ Refusal is Shown {
 internal fn resolve(selection: Selection, size: Size) -> Positions fails Refusal {
   claim succeeds == selection.fits(size)
   claim if succeeds { selection.is_listed_by(result.list(), size) }
-  claim if succeeds { not result.is_joined() }
   claim if succeeds {
     every position in result.list() { 0 <= position < size }
   }

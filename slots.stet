@@ -1,5 +1,6 @@
 // Moves items in and out of slots, each of which is empty while its item is elsewhere.
 
+import ./origins { Origins }
 import ./positions { Positions, has_no_repeats }
 
 must only panic explicitly
@@ -20,7 +21,7 @@ pub fn filled_positions<T: Owned>(slots: [T?]) -> Positions {
     result.list().has(position) == (0 <= position < slots.size and slots[position] is not none)
   }
 
-  claim result.list().is_sorted() and not result.is_joined()
+  claim result.list().is_sorted()
 
   var filled = List<Size>()
   for position, slot in slots {
@@ -54,17 +55,18 @@ pub fn move_out<T: Owned>(edit slots: [T?], positions: Positions) -> List<T> {
 }
 
 // Puts each item in the empty slot at its position.
-pub fn move_in<T: Owned>(edit slots: [T?], positions: Positions, take items: List<T>) {
-  proved require items.size == positions.list().size
-  claim has_moved(slots, old slots, positions.list(), old items)
+pub fn move_in<T: Owned>(edit slots: [T?], origins: Origins, take items: List<T>) {
+  proved require items.size == origins.list().size
+  claim has_moved(slots, old slots, origins.list(), old items)
   claim slots.count(slot => slot is none)
     == (old slots).count(slot => slot is none) - old items.size
 
   for index, item in take items {
-    invariant has_moved(slots, old slots, positions.list()[..index], (old items)[..index])
+    invariant has_moved(slots, old slots, origins.list()[..index], (old items)[..index])
     invariant slots.count(slot => slot is none) == (old slots).count(slot => slot is none) - index
 
-    edit slot = slots.get(positions.at(index)) else panic("a piece's positions are in its lender")
+    edit slot =
+      slots.get(origins.position_at(index)) else panic("a piece's positions are in its lender")
     if slot is not none { panic("a piece's positions are out") }
     slot = some(item)
   }

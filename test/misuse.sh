@@ -78,8 +78,7 @@ refuse not-public '_ = Piece<Int>.new(todo(), todo(), todo(), [7])'
 # These record what's out, and where it belongs.
 refuse private-field 'array.slots[0] = 7'
 refuse private-field 'array.ledger = other.ledger'
-refuse private-field 'piece.loan = foreign.loan'
-refuse private-field 'piece.positions = foreign.positions'
+refuse private-field 'piece.origins = foreign.origins'
 refuse private-field 'piece.contents.clear()'
 refuse not-public '_ = piece.into_parts()'
 allow '_ = array.out_count'
