@@ -1,44 +1,27 @@
-// The loans that an array has open, each with the positions that it was lent.
+// The loans that an array has open, by number.
 
 import ./blocks { Blocks }
+import ./loan { Loan }
 import ./origins { LoanNumber, Origins }
 import ./positions { Positions, has_no_repeats }
 
 must only panic explicitly
 
-// A loan stays open until all of its positions are back. They aren't removed as each part returns,
-// so a position that a loan has may be out, and one that no loan has isn't.
-type Loan { positions: Positions, out_count: Size, out: ProofOnly<SpecSet<Int>> }
-
+// A loan is open until all of its positions are back.
 pub type Ledger {
   loans: Map<LoanNumber, Loan>,
-
-  // The positions that a listed loan still has, though they're back. The array's slots can't say
-  // which those are, since they may have been lent again. They're kept here, and not in a field of
-  // the loan, so that they take no room in other loans.
-  returned: Map<LoanNumber, List<Size>>,
   next_number: LoanNumber,
 
-  // How many comparisons `first_shared` makes. It's wide enough for any sum of the loans' sizes.
-  pub readonly comparison_count: i128,
+  // The entries of all the loans, in a type that's wide enough for any sum of those.
+  pub readonly entry_count: i128,
 }
-  claim every number, loan in @loans { number < @next_number and loan.out_count > 0 }
-  claim every _, loan in @loans {
-    every position: Int {
-      if loan.out.has(position) { loan.positions.list().has(position) }
-    }
-  }
-  claim every number, returned in @returned {
-    @loans.get(number) is some(loan)
-      and loan.positions.is_listed()
-      and every position in returned { not loan.out.has(position) }
-  }
-  claim @comparison_count == @loans.values().sum(loan => loan.positions.comparison_count())
+  claim every number, loan in @loans { number < @next_number and loan.out_count() > 0 }
+  claim @entry_count == entries_in(@loans.values())
 
 pub fn Ledger.new() -> Ledger {
   claim result.is_valid() and result.out_count() == 0
 
-  Ledger { loans: Map(), returned: Map(), next_number: 0, comparison_count: 0 }
+  Ledger { loans: Map(), next_number: 0, entry_count: 0 }
 }
 
 pub fn Ledger.loan_count(self) -> Size { @loans.size }
@@ -51,17 +34,12 @@ pub fn Ledger.open(edit self, positions: Positions) -> LoanNumber {
     if (old self).awaits(number, position) { @awaits(number, position) }
   }
 
-  proof sum_bounds(@loans.values(), loan => loan.positions.comparison_count(), 0, 1 << 56)
   number = @next_number
   @next_number = number.checked_add(1) else too_many_loans()
   if positions.size() == 0 { return number }
-  @comparison_count += positions.comparison_count()
-  @loans[number] = Loan {
-    positions,
-    out_count: positions.size(),
-    out: proof_only(SpecSet.of(positions.list())),
-  }
-
+  loan = Loan(positions)
+  @entry_count += loan.entry_count()
+  @loans[number] = loan
   number
 }
 
@@ -119,90 +97,17 @@ fn Ledger.settle_loan(edit self, number: LoanNumber, positions: Positions) {
   }
 
   if positions.size() == 0 { return }
-  prove if was_awaited { @awaits(number, positions.list()[0]) and @loans.has(number) }
   edit loan = @loans.get(number) else panic("a piece's loan is open")
-  proof removal_size(loan.out, positions.list())
-  prove if was_awaited { loan.out_count >= positions.list().size }
-  left = Size.of(loan.out_count - positions.size()) else panic("a position returns once")
-  prove if was_awaited and left == 0 {
-    every position: Int {
-      not loan.out.difference(SpecSet.of(positions.list())).has(position)
-    }
+  if positions.size() > loan.out_count() { panic("a position returns once") }
+  var dropped = loan.entry_count()
+  if positions.size() == loan.out_count() {
+    _ = @loans.swap_remove(number)
+  } else {
+    loan.settle(positions)
+    dropped -= loan.entry_count()
   }
 
-  if left == 0 { return @close(number) }
-  if loan.positions.is_listed() { return @settle_listed(number, positions) }
-  loan.out_count = left
-  loan.out = proof_only(loan.out.difference(SpecSet.of(positions.list())))
-  prove if was_awaited { loan.is_valid((old self).returned_to(number)) }
-}
-
-fn Ledger.close(edit self, number: LoanNumber) {
-  proved require @loans.has(number)
-  claim never panics
-  claim if (old self).is_valid() { @is_valid() }
-  claim @out_count() == (old self).out_count() - (old @loans)[number].out_count
-  claim every other: LoanNumber, position: Int {
-    @awaits(other, position) == (other != number and (old self).awaits(other, position))
-  }
-
-  proof sum_bounds(@loans.values(), loan => loan.positions.comparison_count(), 0, 1 << 56)
-  loan = @loans.swap_remove(number) else never
-  @comparison_count -= loan.positions.comparison_count()
-  if loan.positions.is_listed() { _ = @returned.swap_remove(number) }
-}
-
-// Records that some of a list's positions are back, while others are still out.
-fn Ledger.settle_listed(edit self, number: LoanNumber, positions: Positions) {
-  proved require @loans.get(number) is some(open)
-    and open.positions.has_list()
-    and positions.list().size < open.out_count
-  spec was_awaited = (old self).can_settle(number, positions)
-  claim never panics
-  claim if was_awaited { @is_valid() }
-  claim @out_count() == (old self).out_count() - positions.list().size
-  claim every other: LoanNumber, position: Int {
-    @awaits(other, position)
-      == ((old self).awaits(other, position)
-        and not (other == number and positions.list().has(position)))
-  }
-
-  proof sum_bounds(@loans.values(), loan => loan.positions.comparison_count(), 0, 1 << 56)
-  edit loan = @loans[number]
-  proof removal_size(loan.out, positions.list())
-  loan.out_count -= positions.size()
-  loan.out = proof_only(loan.out.difference(SpecSet.of(positions.list())))
-  edit returned = @returned.get_or_insert(number, [])
-  positions.push_to(edit returned)
-  prove every position: Size {
-    returned.has(position)
-      == ((old self).returned_to(number).has(position) or positions.list().has(position))
-  }
-
-  prove if was_awaited {
-    every position in loan.positions.list() { loan.out.has(position) != returned.has(position) }
-  }
-
-  // Trimming visits the whole list, so it waits until most of that is back.
-  if returned.size > loan.out_count {
-    trimmed = loan.positions.without(returned.take())
-    prove if was_awaited { trimmed.size() == loan.out_count } by {
-      prove SpecSet.of(trimmed.list()) == loan.out
-    }
-
-    @comparison_count -= loan.positions.size() - trimmed.size()
-    loan.positions = trimmed
-  }
-
-  prove if was_awaited { loan.is_valid(returned) }
-
-  prove every other: LoanNumber {
-    other == number
-      or (identical(@loans.get(other), (old @loans).get(other))
-        and @returned_to(other) == (old self).returned_to(other))
-  }
-
-  prove if was_awaited { @loans[number].is_valid(@returned_to(number)) }
+  @entry_count -= dropped
 }
 
 // Returns the lowest position that some blocks share with any open loan.
@@ -220,48 +125,34 @@ pub fn Ledger.first_shared(self, blocks: Blocks) -> Size? {
       }
     }
 
-    shared = loan.positions.first_shared(blocks) else continue
+    shared = loan.first_shared(blocks) else continue
     lowest = min(shared, lowest else shared)
   }
 
   lowest
 }
 
-// Whether each loan is valid.
 pub spec fn Ledger.is_valid(self) -> Bool {
-  every number, loan in @loans { loan.is_valid(@returned_to(number)) }
+  every _, loan in @loans { loan.is_valid() }
 }
 
-// Whether a loan's count is right. If it's a list, at least half of that has to be out, and the
-// rest returned.
-spec fn Loan.is_valid(self, returned: [Int]) -> Bool {
-  opaque
-
-  @out_count == @out.size()
-    and if @positions.is_listed() {
-      @out_count + returned.size == @positions.size() <= 2 * @out_count
-        and every position in @positions.list() { @out.has(position) or returned.has(position) }
-    }
-}
-
-spec fn Ledger.returned_to(self, number: LoanNumber) -> [Int] {
-  if @returned.get(number) is some(returned) { returned } else { [] }
-}
-
-pub spec fn Ledger.out_count(self) -> Int { @loans.values().sum(loan => loan.out_count) }
+pub spec fn Ledger.out_count(self) -> Int { @loans.values().sum(loan => loan.out_count()) }
 
 // How many positions the ledger lists, for all of its loans together.
-pub spec fn Ledger.listed_count(self) -> Int {
-  @loans.entry_list().sum(entry => @listed_for(entry.key, entry.value))
-}
+pub spec fn Ledger.listed_count(self) -> Int { @loans.values().sum(loan => loan.listed_count()) }
 
-spec fn Ledger.listed_for(self, number: LoanNumber, loan: Loan) -> Int {
-  @returned_to(number).size + if loan.positions.is_listed() { loan.positions.size() } else { 0 }
+// Its claim shows that the ledger's running total can't overflow.
+spec fn entries_in(loans: [Loan]) -> Int {
+  claim 0 <= result <= loans.size * (1 << 56)
+
+  proof sum_bounds(loans, loan => loan.entry_count(), 0, 1 << 56)
+
+  loans.sum(loan => loan.entry_count())
 }
 
 // Whether a position is out under this loan.
 pub spec fn Ledger.awaits(self, number: LoanNumber, position: Int) -> Bool {
-  @loans.get(number) is some(loan) and loan.out.has(position)
+  @loans.get(number) is some(loan) and loan.awaits(position)
 }
 
 // Whether the ledger is valid, and all of these positions are out under this loan.
@@ -276,29 +167,11 @@ pub spec fn Ledger.covers(self, position: Int) -> Bool {
   any number: LoanNumber { @awaits(number, position) }
 }
 
-// Removing some of a set's members makes it smaller by their number.
-proof fn removal_size(set: SpecSet<Int>, list: [Int]) {
-  require has_no_repeats(list), every position in list { 0 <= position <= 1 << 56 }
-  claim if every position in list { set.has(position) } {
-    set.difference(SpecSet.of(list)).size() == set.size() - list.size
-  }
-
-  if list.last() is some(last) and every position in list { set.has(position) } {
-    earlier = list[..list.size - 1]
-    removal_size(set, earlier)
-    prove set.difference(SpecSet.of(list)) == set.difference(SpecSet.of(earlier)).without(last)
-  }
-}
-
 // What the ledger lists is in proportion to what's out.
 pub proof fn lists_little(ledger: Ledger) {
   claim if ledger.is_valid() { ledger.listed_count() <= 3 * ledger.out_count() }
 
   if ledger.is_valid() {
-    sum_le(
-      ledger.loans.entry_list(),
-      entry => ledger.listed_for(entry.key, entry.value),
-      entry => 3 * entry.value.out_count,
-    )
+    sum_le(ledger.loans.values(), loan => loan.listed_count(), loan => 3 * loan.out_count())
   }
 }

@@ -165,7 +165,7 @@ fn LendingArray.free_prefix(self, positions: Positions) -> Size {
 
   // Comparing a few positions with many loans, or long lists, is slower than looking at their
   // slots.
-  comparisons = Size.of(@ledger.comparison_count) else return 0
+  comparisons = Size.of(@ledger.entry_count) else return 0
   if blocks.size < comparisons { return 0 }
 
   // An early clash shouldn't wait for all of those comparisons, so some slots are looked at first.

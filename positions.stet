@@ -1,6 +1,6 @@
 // The positions that a selection stands for, or the indexes that are taken from a piece.
 
-import ./blocks { Blocks, lists_its_runs }
+import ./blocks { Blocks }
 import ./stride { Stride }
 
 must only panic explicitly
@@ -65,83 +65,9 @@ pub fn Positions.push_to(self, edit list: List<Size>) {
   for index in 0..@size() { list.push(@at(index)) }
 }
 
-// Returns these positions apart from some, as a list with no spare room.
-pub fn Positions.without(self, removed: [Size]) -> Positions {
-  claim result.is_listed()
-  claim every position: Int {
-    result.list().has(position) == (@list().has(position) and not removed.has(position))
-  }
-
-  // A flag for each position in between is much quicker than a Set, unless they're far apart.
-  if removed.min() is some(lowest) and removed.max() is some(highest) {
-    if highest - lowest < 32 * removed.size {
-      var is_removed = List.filled(highest - lowest + 1, false)
-      for index, position in removed {
-        invariant every other in lowest..=highest {
-          is_removed[other - lowest] == removed[..index].has(other)
-        }
-
-        is_removed[position - lowest] = true
-      }
-
-      return @filter(
-        position => not (lowest <= position <= highest and is_removed[position - lowest])
-      )
-    }
-  }
-
-  scattered = Set.of(removed)
-  @filter(position => not scattered.has(position))
-}
-
-fn Positions.filter(self, is_kept: pure fn(Size) -> Bool) -> Positions {
-  claim result.is_listed()
-  claim every position: Size {
-    result.list().has(position) == (@list().has(position) and is_kept(position))
-  }
-
-  var kept = List<Size>()
-  for index in 0..@size() {
-    invariant has_no_repeats(kept) and every position: Size {
-      kept.has(position) == (@list()[..index].has(position) and is_kept(position))
-    }
-
-    position = @at(index)
-    if is_kept(position) { kept.push(position) }
-  }
-
-  kept.shrink_to_fit()
-  Positions.listed(kept)
-}
-
-// Returns the lowest of these positions that some blocks have, without visiting the blocks' own.
-pub fn Positions.first_shared(self, other: Blocks) -> Size? {
-  claim if result is some(first) { @list().has(first) and other.has(first) }
-  claim every position in @list() {
-    if other.has(position) { result is some(first) and first <= position }
-  }
-
-  match @form {
-    :strided(stride) => {
-      proof lists_its_runs(Blocks.of(stride))
-      Blocks.of(stride).first_shared(other)
-    }
-    :blocked(blocks) => {
-      proof lists_its_runs(blocks)
-      blocks.first_shared(other)
-    }
-    :listed(list) => list.filter(position => other.index_of(position) is not none).min()
-  }
-}
-
-// Returns how many comparisons `first_shared` makes.
-pub fn Positions.comparison_count(self) -> Size {
-  if @is_listed() { @size() } else { 1 }
-}
-
 // Returns the positions as blocks, of which a stride is one kind, unless they're kept as a list.
 pub fn Positions.as_blocks(self) -> Blocks? {
-  claim if result is some(blocks) { @list() == blocks.list() }
+  claim if result is some(blocks) { @list() == blocks.list() } else { @has_list() }
 
   match @form {
     :strided(stride) => Blocks.of(stride)
@@ -150,9 +76,16 @@ pub fn Positions.as_blocks(self) -> Blocks? {
   }
 }
 
-pub fn Positions.is_listed(self) -> Bool { @form is :listed(_) }
+// Returns a copy of the list that the positions are kept as.
+pub fn Positions.to_list(self) -> List<Size> {
+  proved require @has_list()
+  claim result == @list()
 
-// This is `is_listed`, for a `proved require`. If one calls ordinary code, a user's release fails.
+  :listed(list) = @form else never
+  list
+}
+
+// This is a spec function, since a user's release fails if a `proved require` calls ordinary code.
 pub spec fn Positions.has_list(self) -> Bool { @form is :listed(_) }
 
 pub spec fn Positions.list(self) -> [Int] { @form.list() }

@@ -5,7 +5,5 @@ test "a list loses just the positions that are removed, however far apart" (remo
   spread = each(1, 1000)
   list = List.filled_by(10, n => Size(n * 7 % 10 * spread + spread))
   unwanted = removed.map(place => Size(place * spread))
-  kept = Positions.listed(list).without(unwanted)
-  expect List.filled_by(kept.size(), index => kept.at(index))
-    == list.filter(position => not unwanted.has(position))
+  expect without(list, unwanted) == list.filter(position => not unwanted.has(position))
 }

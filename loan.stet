@@ -1,0 +1,171 @@
+// What an array keeps of one open loan, to know which positions it may still have out.
+
+import ./blocks { Blocks, lists_its_runs }
+import ./positions { Positions, has_no_repeats }
+
+must only panic explicitly
+
+// A loan keeps every position that it has out. It may also keep some that are back, so a position
+// that a loan keeps may be out, and one that no loan keeps isn't.
+pub type Loan = spaced(SpacedLoan) | listed(ListedLoan)
+
+// A range, a stride, blocks or a tile. It stays whole as its parts return, which are only counted.
+type SpacedLoan { blocks: Blocks, out_count: Size, out: ProofOnly<SpecSet<Int>> }
+  claim every position: Int {
+    if @out.has(position) { @blocks.has(position) }
+  }
+
+// A list, which drops the positions that are back once they outnumber the rest. Until then they're
+// in `returned` too. The array's slots can't say which they are, since they may have been lent
+// again.
+type ListedLoan { positions: List<Size>, returned: List<Size> }
+  claim has_no_repeats(@positions) and @returned.size <= @positions.size
+
+pub fn Loan.new(positions: Positions) -> Loan {
+  claim result.is_valid() and result.out_count() == positions.list().size
+  claim every position: Int { result.awaits(position) == positions.list().has(position) }
+
+  blocks = positions.as_blocks()
+    else return :listed(ListedLoan { positions: positions.to_list(), returned: [] })
+  proof lists_its_runs(blocks)
+  spec out = SpecSet.of(blocks.list())
+  :spaced(SpacedLoan { blocks, out_count: blocks.size, out: proof_only(out) })
+}
+
+pub fn Loan.out_count(self) -> Size {
+  match self {
+    :spaced(loan) => loan.out_count
+    :listed(loan) => loan.out_count()
+  }
+}
+
+fn ListedLoan.out_count(self) -> Size { @positions.size - @returned.size }
+
+// Blocks are one entry, and a list has one for each position that it keeps.
+pub fn Loan.entry_count(self) -> Size {
+  match self {
+    :spaced(_) => 1
+    :listed(loan) => loan.positions.size
+  }
+}
+
+// Records that some of the loan's positions are back, while others are still out.
+pub fn Loan.settle(edit self, positions: Positions) {
+  require positions.size() < @out_count()
+  spec was_awaited = (old self).is_valid()
+    and every position in positions.list() { (old self).awaits(position) }
+  claim @out_count() == (old self).out_count() - positions.list().size
+  claim if was_awaited { @is_valid() }
+  claim every position: Int {
+    @awaits(position) == ((old self).awaits(position) and not positions.list().has(position))
+  }
+
+  match edit self {
+    :spaced(loan) => {
+      proof removal_size(loan.out, positions.list())
+      loan.out_count -= positions.size()
+      loan.out = proof_only(loan.out.difference(SpecSet.of(positions.list())))
+    }
+    :listed(loan) => {
+      positions.push_to(edit loan.returned)
+
+      // Trimming visits the whole list, so it waits until most of that is back.
+      if loan.returned.size > loan.out_count() { loan.trim() }
+    }
+  }
+}
+
+// Drops the positions that are back, and frees their room.
+fn ListedLoan.trim(edit self) {
+  var kept = without(@positions, @returned)
+  kept.shrink_to_fit()
+  if kept.size != @out_count() { panic("a position returns once") }
+  self = ListedLoan { positions: kept, returned: [] }
+}
+
+// A flag for each position in a span is much quicker than a Set. At this many for each position
+// that's removed, the flags take about as much room as the Set would.
+const flags_per_removal = 32
+
+// Returns a list's positions apart from some.
+fn without(list: [Size], removed: [Size]) -> List<Size> {
+  claim result == list.filter(position => not removed.has(position))
+
+  if removed.min() is some(lowest) and removed.max() is some(highest) {
+    if highest - lowest < flags_per_removal * removed.size {
+      var is_removed = List.filled(highest - lowest + 1, false)
+      for index, position in removed {
+        invariant every other in lowest..=highest {
+          is_removed[other - lowest] == removed[..index].has(other)
+        }
+
+        is_removed[position - lowest] = true
+      }
+
+      return list.filter(
+        position => not (lowest <= position <= highest and is_removed[position - lowest])
+      )
+    }
+  }
+
+  scattered = Set.of(removed)
+  list.filter(position => not scattered.has(position))
+}
+
+// Returns the lowest position that the loan keeps and some blocks have, without visiting the
+// blocks' own.
+pub fn Loan.first_shared(self, other: Blocks) -> Size? {
+  claim if result is some(first) { @keeps(first) and other.has(first) }
+  claim every position: Int {
+    if other.has(position) and @keeps(position) { result is some(first) and first <= position }
+  }
+
+  match self {
+    :spaced(loan) => loan.blocks.first_shared(other)
+    :listed(loan) => loan.positions.filter(position => other.index_of(position) is not none).min()
+  }
+}
+
+// Whether a position is out under this loan.
+pub spec fn Loan.awaits(self, position: Int) -> Bool {
+  match self {
+    :spaced(loan) => loan.out.has(position)
+    :listed(loan) => loan.positions.has(position) and not loan.returned.has(position)
+  }
+}
+
+spec fn Loan.keeps(self, position: Int) -> Bool {
+  match self {
+    :spaced(loan) => loan.blocks.has(position)
+    :listed(loan) => loan.positions.has(position)
+  }
+}
+
+// Whether the loan's count is right. If it's a list, at least half of that has to be out.
+pub spec fn Loan.is_valid(self) -> Bool {
+  match self {
+    :spaced(loan) => loan.out_count == loan.out.size()
+    :listed(loan) => has_no_repeats(loan.returned)
+      and 2 * loan.returned.size <= loan.positions.size
+      and every position in loan.returned { loan.positions.has(position) }
+  }
+}
+
+// How many positions the loan lists.
+pub spec fn Loan.listed_count(self) -> Int {
+  if self is :listed(loan) { loan.positions.size + loan.returned.size } else { 0 }
+}
+
+// Removing some of a set's members makes it smaller by their number.
+proof fn removal_size(set: SpecSet<Int>, list: [Int]) {
+  require has_no_repeats(list), every position in list { 0 <= position <= 1 << 56 }
+  claim if every position in list { set.has(position) } {
+    set.difference(SpecSet.of(list)).size() == set.size() - list.size
+  }
+
+  if list.last() is some(last) and every position in list { set.has(position) } {
+    earlier = list[..list.size - 1]
+    removal_size(set, earlier)
+    prove set.difference(SpecSet.of(list)) == set.difference(SpecSet.of(earlier)).without(last)
+  }
+}
