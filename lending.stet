@@ -4,13 +4,14 @@
 pub module
 
 import uuid { Uuid }
+import ./clashes { first_clash }
 import ./grid
 import ./ledger { Ledger, lists_little }
 import ./origins { Origins }
 import ./piece as pieces
 import ./positions { Positions }
 import ./selection as selections
-import ./slots { has_moved, into_slots, move_in, move_out }
+import ./slots { has_moved, into_slots, is_empty_at, move_in, move_out }
 
 must only panic explicitly
 
@@ -63,7 +64,7 @@ pub fn LendingArray.get(self, position: Int) -> edit T? {
 pub fn LendingArray.is_out(self, position: Int) -> Bool {
   claim result == (0 <= position < @size() and @get(position) is none)
 
-  0 <= position < @slots.size and @slots[position] is none
+  is_empty_at(@slots, position)
 }
 
 // Moves the selected items out, in the selection's order. It's inline so that proved.stet can show
@@ -123,61 +124,8 @@ fn LendingArray.free_positions(self, selection: Selection) -> Positions fails Re
   }
 
   positions = selections.resolve(selection, @size())
-  if @first_out(positions) is some(position) { fail :already_out(position) }
+  if first_clash(@slots, @ledger, positions) is some(position) { fail :already_out(position) }
   positions
-}
-
-// Returns the first of these positions that's out.
-fn LendingArray.first_out(self, positions: Positions) -> Size? {
-  claim if result is some(position) { positions.list().has(position) and @is_out(position) }
-  claim if @is_valid() and result is none {
-    every position in positions.list() { not @is_out(position) }
-  }
-
-  claim if @is_valid() and result is some(first) {
-    every index, position in positions.list() {
-      if @is_out(position) { positions.list()[..=index].has(first) }
-    }
-  }
-
-  for index in @free_prefix(positions)..positions.size() {
-    position = positions.at(index)
-    if @is_out(position) { return position }
-  }
-
-  none
-}
-
-// Looking at a slot takes a small share of the time that it takes to compare this many loans, or
-// this many listed positions.
-const loans_per_look = 2
-const listed_per_look = 32
-
-// Returns how many of these positions, from the first, are quickly shown not to be out. If it uses
-// arithmetic and no loan is partly back, that's all of them, or else the next one is a clash.
-fn LendingArray.free_prefix(self, positions: Positions) -> Size {
-  claim result <= positions.list().size
-  claim if @is_valid() {
-    every index in 0..result { not @is_out(positions.list()[index]) }
-  }
-
-  blocks = positions.as_blocks() else return 0
-
-  // Comparing a few positions with many loans, or long lists, is slower than looking at their
-  // slots.
-  comparisons = Size.of(@ledger.entry_count) else return 0
-  if blocks.size < comparisons { return 0 }
-
-  // An early clash shouldn't wait for all of those comparisons, so some slots are looked at first.
-  // That's few enough to add little to them, and a clash that's missed is far enough in to pay for
-  // them.
-  early = max(@ledger.loan_count() / loans_per_look, comparisons / listed_per_look)
-  for index in 0..min(early, blocks.size) {
-    if @is_out(positions.at(index)) { return index }
-  }
-
-  shared = @ledger.first_shared(blocks) else return blocks.size
-  blocks.index_of(shared) else never
 }
 
 // Puts each of a piece's items at its position.

@@ -15,6 +15,10 @@ pub fn into_slots<T: Owned>(take items: List<T>) -> List<T?> {
   slots
 }
 
+pub fn is_empty_at<T: Owned>(slots: [T?], position: Int) -> Bool {
+  0 <= position < slots.size and slots[position] is none
+}
+
 // Returns the positions of the slots that have items, in order.
 pub fn filled_positions<T: Owned>(slots: [T?]) -> Positions {
   claim every position: Int {

@@ -1,11 +1,20 @@
+import ./lending { LendingArray, Selection }
+import ./selection as selections
 import ./test/samples { numbered }
+
+// Returns how many of a selection's positions are cleared by arithmetic, or none if that isn't
+// used.
+fn cleared(array: LendingArray<Int>, selection: Selection) -> Size? {
+  blocks = try blocks_to_compare(array.ledger, selections.resolve(selection, array.size()))
+  free_prefix(array.ledger, blocks)
+}
 
 test "arithmetic alone clears a stride, or leads straight to its first clash" {
   var array = numbered(1000)
   _ = array.lend(Selection.every_nth(6, start: 501))
   _ = array.lend(Selection.every_nth(6, start: 305))
-  expect array.free_prefix(selections.resolve(Selection.every_nth(2), 1000)) == 500
-  expect array.free_prefix(selections.resolve(Selection.every_nth(100, start: 1), 1000)) == 4
+  expect cleared(array, Selection.every_nth(2)) == 500
+  expect cleared(array, Selection.every_nth(100, start: 1)) == 4
   expect array.refusal(Selection.every_nth(100, start: 1)) == :already_out(401)
 }
 
@@ -13,7 +22,7 @@ test "a list that's out elsewhere doesn't stop arithmetic from finding a clash" 
   var array = numbered(1000)
   _ = array.lend(Selection.positions([0]))
   _ = array.lend(Selection.range(999, 1000))
-  expect array.free_prefix(selections.resolve(Selection.every_nth(2, start: 1), 1000)) == 499
+  expect cleared(array, Selection.every_nth(2, start: 1)) == 499
 }
 
 type Place = Int where 0 <= it < 200
@@ -22,7 +31,7 @@ type Places = List<Place> where it.size <= 4
 type Request = stride(Gap, Place, Place) | blocks(Gap, Gap, Place, Place) | list(Places)
 type Requests = List<Request> where it.size <= 5
 
-// The claims would allow `free_prefix` to return 0 every time. The selections here are long enough
+// The claims would allow a search from the start every time. The selections here are long enough
 // for arithmetic to be the quicker way.
 test "whatever loans are out whole, no search is left before a long stride's first clash" (
   loans: Requests,
@@ -45,7 +54,7 @@ test "whatever loans are out whole, no search is left before a long stride's fir
     wanted = selections.resolve(long, 400)
     var free = 0
     while free < wanted.size() and not array.is_out(wanted.at(free)) { free += 1 }
-    expect array.free_prefix(wanted) == free
+    expect cleared(array, long) == free
   }
 }
 
@@ -57,7 +66,7 @@ test "a list that's mostly back still holds just its own positions, if others we
   array.give_back(piece.split_off(2))
   expect array.refusal(Selection.range(8, 1000)) == :already_out(800)
   array.give_back(again)
-  expect array.free_prefix(selections.resolve(Selection.range(8, 1000), 1000)) == 892
+  expect cleared(array, Selection.range(8, 1000)) == 892
   expect array.refusal(Selection.range(0, 1000)) == :already_out(7)
   array.give_back(piece)
   expect array.ledger.loan_count() == 0
