@@ -130,8 +130,11 @@ fn LendingArray.free_positions(self, selection: Selection) -> Positions fails Re
 
 // Puts each of a piece's items at its position.
 pub fn LendingArray.give_back(edit self, take piece: Piece<T>) fails ForeignPiece<T> {
+  // The first claim is the one that a user can test for. A slip in `is_lender_of` would leave it
+  // true, since the code calls that too, so the second says the same of the ids themselves.
   claim succeeds == (old self).is_lender_of(old piece)
   claim succeeds == (old piece.lender == old @id)
+
   claim if fails refused {
     identical(self, old self) and identical(refused.piece, old piece)
   }

@@ -120,7 +120,7 @@ pub fn Piece.deal(take self, count: Size) -> List<Piece<T>> {
     stride = Stride(hand, origins.size(), count)
     proof lists_one_hand(stride, hand, origins.list().size, count)
     indexes = Positions.strided(stride)
-    part = Piece(lender, origins.pick(indexes), move_out(edit slots, indexes))
+    part = take_part(lender, origins, edit slots, indexes)
     prove part.is_dealt_from(old self, hand, count)
     proof lists_its_positions(stride)
     prove if (old self).is_valid() { part.indexes_in(old self) == indexes.list() }
@@ -154,9 +154,9 @@ pub fn Piece.extract(edit self, selection: Selection) -> Piece<T> fails Refusal 
 
   chosen = selections.resolve(selection, @size())
   var slots = into_slots(@contents.take())
-  extracted = Piece(@lender, @origins.pick(chosen), move_out(edit slots, chosen))
+  extracted = take_part(@lender, @origins, edit slots, chosen)
   kept = filled_positions(slots)
-  self = Piece(@lender, @origins.pick(kept), move_out(edit slots, kept))
+  self = take_part(@lender, @origins, edit slots, kept)
   prove if (old self).is_valid() { @indexes_in(old self) == kept.list() }
   extracted
 }
@@ -213,7 +213,7 @@ pub fn Piece.cut(edit self, row_length: Int, height: Int, width: Int) -> List<Ti
     (area, blocks) = grid.tile(number)
     proof lists_its_runs(blocks)
     indexes = Positions.blocked(blocks)
-    piece = Piece(lender, origins.pick(indexes), move_out(edit slots, indexes))
+    piece = take_part(lender, origins, edit slots, indexes)
     prove if (old self).is_valid() { piece.indexes_in(old self) == indexes.list() }
     tiles.push(Tile {
       piece,
@@ -225,6 +225,16 @@ pub fn Piece.cut(edit self, row_length: Int, height: Int, width: Int) -> List<Ti
   }
 
   tiles
+}
+
+// Makes a part of a piece that's being divided, whose items have been put in slots.
+inline fn take_part<T: Owned>(
+  lender: Uuid,
+  whole: Origins,
+  edit slots: [T?],
+  indexes: Positions,
+) -> Piece<T> {
+  Piece(lender, whole.pick(indexes), move_out(edit slots, indexes))
 }
 
 // Moves the other piece's items to the end of this one. Each keeps its position, and the pieces can

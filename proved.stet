@@ -86,7 +86,7 @@ pub fn Circulation.give_back(edit self, which: Size) {
 
 // No other array accepts a piece, whatever either has out. The piece comes back as it was, and
 // neither array changes. This returns whether it was accepted.
-pub fn Circulation.offer(edit self, which: Size, edit stranger: Circulation) -> Bool {
+pub fn Circulation.give_back_foreign(edit self, which: Size, edit stranger: Circulation) -> Bool {
   require which < @pieces.size, stranger.array.id != @array.id
   claim never panics
   claim terminates
