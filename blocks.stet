@@ -151,7 +151,8 @@ pub fn Blocks.run_starts(self) -> Stride {
     result.has(position) == (@has(position) and (position - @start) % @step == 0)
   }
 
-  Stride.of_size(@start, @step, @size.ceil_div(@width))
+  // A stride doesn't pay for a division.
+  Stride.of_size(@start, @step, if @width == 1 { @size } else { @size.ceil_div(@width) })
 }
 
 // The positions in order.

@@ -5,7 +5,7 @@
 // shorter job, and otherwise there are three steps:
 // 1. Look at the first few slots, so that an early clash doesn't wait for every comparison.
 // 2. Compare the selection with each entry, to find the first position that may be out.
-// 3. Search the slots from there. That stops at once, unless a loan keeps a position that's back.
+// 3. If that one is back, though its loan is still open, search the slots from there.
 
 import ./blocks { Blocks }
 import ./ledger { Ledger }
@@ -33,19 +33,19 @@ pub fn first_clash<T: Owned>(slots: [T?], ledger: Ledger, wanted: Positions) -> 
     }
   }
 
-  var from: Size = 0
-  if blocks_to_compare(ledger, wanted) is some(blocks) {
-    if search(slots, wanted, 0, early_looks(ledger, blocks)) is some(early) { return early }
-    from = free_prefix(ledger, blocks)
-  }
-
-  search(slots, wanted, from, wanted.size())
+  blocks = blocks_to_compare(ledger, wanted) else return search(slots, wanted, 0, wanted.size())
+  if search(slots, wanted, 0, early_looks(ledger, blocks)) is some(early) { return early }
+  shared = try ledger.first_shared(blocks)
+  if is_empty_at(slots, shared) { return shared }
+  search(slots, wanted, blocks.index_of(shared) else never, wanted.size())
 }
 
 // Returns the wanted positions as blocks, if arithmetic is the way to go. It can't be used on a
 // list, and isn't worth it for fewer positions than the ledger has entries.
 fn blocks_to_compare(ledger: Ledger, wanted: Positions) -> Blocks? {
-  claim if result is some(blocks) { wanted.list() == blocks.list() }
+  claim if result is some(blocks) {
+    wanted.list() == blocks.list() and ledger.entry_count <= blocks.size
+  }
 
   blocks = try wanted.as_blocks()
   if blocks.size < ledger.entry_count { none } else { blocks }
@@ -54,19 +54,11 @@ fn blocks_to_compare(ledger: Ledger, wanted: Positions) -> Blocks? {
 // Returns how many slots to look at first. That's few enough to add little to the comparisons, and
 // a clash that's missed is far enough in to pay for them.
 fn early_looks(ledger: Ledger, blocks: Blocks) -> Size {
+  proved require ledger.entry_count <= blocks.size
   claim result <= blocks.size
 
-  looks = max(ledger.loan_count() / loans_per_look, ledger.entry_count / entries_per_look)
-  Size(min(looks, blocks.size))
-}
-
-// Returns how many of the blocks' positions, from the first, arithmetic shows not to be out.
-fn free_prefix(ledger: Ledger, blocks: Blocks) -> Size {
-  claim result <= blocks.size
-  claim every index in 0..result { not ledger.covers(blocks.list()[index]) }
-
-  shared = ledger.first_shared(blocks) else return blocks.size
-  blocks.index_of(shared) else never
+  looks = max(ledger.loan_count() / loans_per_look, Size(ledger.entry_count) / entries_per_look)
+  min(looks, blocks.size)
 }
 
 // Returns the first wanted position that's out, of those from index `from` up to `to`.

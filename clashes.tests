@@ -2,11 +2,12 @@ import ./lending { LendingArray, Selection }
 import ./selection as selections
 import ./test/samples { numbered }
 
-// Returns how many of a selection's positions are cleared by arithmetic, or none if that isn't
-// used.
+// Returns how many of a selection's positions come before the first that arithmetic finds, or none
+// if arithmetic isn't used.
 fn cleared(array: LendingArray<Int>, selection: Selection) -> Size? {
   blocks = try blocks_to_compare(array.ledger, selections.resolve(selection, array.size()))
-  free_prefix(array.ledger, blocks)
+  shared = array.ledger.first_shared(blocks) else return blocks.size
+  blocks.index_of(shared)
 }
 
 test "arithmetic alone clears a stride, or leads straight to its first clash" {

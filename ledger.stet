@@ -47,11 +47,11 @@ pub fn Ledger.open(edit self, positions: Positions) -> LoanNumber {
 pub fn too_many_loans() -> never { panic("an array has made more loans than an Int can count") }
 
 // Records that a piece's positions are back.
-pub fn Ledger.settle(edit self, take origins: Origins) {
-  spec places = (old origins).list()
+pub fn Ledger.settle(edit self, origins: Origins) {
+  spec places = origins.list()
   spec was_awaited = (old self).is_valid()
     and has_no_repeats(places)
-    and every index, place in places { (old self).awaits((old origins).loan_at(index), place) }
+    and every index, place in places { (old self).awaits(origins.loan_at(index), place) }
   claim if was_awaited { @is_valid() }
   claim @out_count() == (old self).out_count() - places.size
   claim if was_awaited {
@@ -62,48 +62,50 @@ pub fn Ledger.settle(edit self, take origins: Origins) {
     }
   }
 
-  match origins.into_form() {
-    :strided(number, stride) => @settle_loan(number, Positions.strided(stride))
-    :blocked(number, blocks) => @settle_loan(number, Positions.blocked(blocks))
-    :listed(number, list) => @settle_loan(number, Positions.listed(list))
-    :joined(joined) => for index, origin in joined {
-      invariant if was_awaited {
-        @is_valid() and every other: LoanNumber, position: Int {
-          if (old self).awaits(other, position) and not places[..index].has(position) {
-            @awaits(other, position)
-          }
+  var start: Size = 0
+  while start < origins.size() {
+    decreases origins.size() - start
+    invariant @out_count() == (old self).out_count() - start and start <= places.size
+    invariant if was_awaited {
+      @is_valid() and every other: LoanNumber, position: Int {
+        if (old self).awaits(other, position) and not places[..start].has(position) {
+          @awaits(other, position)
         }
       }
-
-      // The earlier rounds settled other positions, so this one is still out.
-      prove if was_awaited { @awaits(origin.loan, places[index]) }
-      @settle_loan(origin.loan, Positions.listed([origin.position]))
     }
+
+    (number, end) = origins.stretch_from(start)
+    @settle_loan(number, origins, start, end)
+    start = end
   }
 }
 
-// Records that some of a loan's positions are back, and closes the loan if they're its last.
-fn Ledger.settle_loan(edit self, number: LoanNumber, positions: Positions) {
-  spec was_awaited = (old self).can_settle(number, positions)
+// Records that the origins from `start` up to `end` are back, and closes their loan if they're its
+// last.
+fn Ledger.settle_loan(edit self, number: LoanNumber, origins: Origins, start: Size, end: Size) {
+  proved require start < end <= origins.list().size
+  spec places = origins.list()[start..end]
+  spec was_awaited = (old self).is_valid()
+    and has_no_repeats(places)
+    and every place in places { (old self).awaits(number, place) }
   claim if was_awaited { @is_valid() }
-  claim @out_count() == (old self).out_count() - positions.list().size
-  claim every position in positions.list() { not @awaits(number, position) }
+  claim @out_count() == (old self).out_count() - places.size
+  claim every place in places { not @awaits(number, place) }
   claim if was_awaited {
     every other: LoanNumber, position: Int {
-      if (old self).awaits(other, position) and not positions.list().has(position) {
+      if (old self).awaits(other, position) and not places.has(position) {
         @awaits(other, position)
       }
     }
   }
 
-  if positions.size() == 0 { return }
   edit loan = @loans.get(number) else panic("a piece's loan is open")
-  if positions.size() > loan.out_count() { panic("a position returns once") }
+  left = Size.of(loan.out_count() - (end - start)) else panic("a position returns once")
   var dropped = loan.entry_count()
-  if positions.size() == loan.out_count() {
+  if left == 0 {
     _ = @loans.swap_remove(number)
   } else {
-    loan.settle(positions)
+    loan.settle(origins, start, end)
     dropped -= loan.entry_count()
   }
 
@@ -153,13 +155,6 @@ spec fn entries_in(loans: [Loan]) -> Int {
 // Whether a position is out under this loan.
 pub spec fn Ledger.awaits(self, number: LoanNumber, position: Int) -> Bool {
   @loans.get(number) is some(loan) and loan.awaits(position)
-}
-
-// Whether the ledger is valid, and all of these positions are out under this loan.
-spec fn Ledger.can_settle(self, number: LoanNumber, positions: Positions) -> Bool {
-  opaque
-
-  @is_valid() and every position in positions.list() { @awaits(number, position) }
 }
 
 // Whether a position is out under any loan.

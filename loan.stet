@@ -1,6 +1,7 @@
 // What an array keeps of one open loan, to know which positions it may still have out.
 
 import ./blocks { Blocks, lists_its_runs }
+import ./origins { Origins }
 import ./positions { Positions, has_no_repeats }
 
 must only panic explicitly
@@ -17,16 +18,15 @@ type SpacedLoan { blocks: Blocks, out_count: Size, out: ProofOnly<SpecSet<Int>> 
 
 // A list, which drops the positions that are back once they outnumber the rest. Until then they're
 // in `returned` too. The array's slots can't say which they are, since they may have been lent
-// again.
-type ListedLoan { positions: List<Size>, returned: List<Size> }
-  claim has_no_repeats(@positions) and @returned.size <= @positions.size
+// again. They're boxed, since a second List here would make every loan larger.
+type ListedLoan { positions: List<Size>, returned: Box<List<Size>>? = none }
+  claim has_no_repeats(@positions) and @back().size <= @positions.size
 
 pub fn Loan.new(positions: Positions) -> Loan {
   claim result.is_valid() and result.out_count() == positions.list().size
   claim every position: Int { result.awaits(position) == positions.list().has(position) }
 
-  blocks = positions.as_blocks()
-    else return :listed(ListedLoan { positions: positions.to_list(), returned: [] })
+  blocks = positions.as_blocks() else return :listed(ListedLoan { positions: positions.to_list() })
   proof lists_its_runs(blocks)
   spec out = SpecSet.of(blocks.list())
   :spaced(SpacedLoan { blocks, out_count: blocks.size, out: proof_only(out) })
@@ -39,7 +39,7 @@ pub fn Loan.out_count(self) -> Size {
   }
 }
 
-fn ListedLoan.out_count(self) -> Size { @positions.size - @returned.size }
+fn ListedLoan.out_count(self) -> Size { @positions.size - (@returned?.value.size else 0) }
 
 // Blocks are one entry, and a list has one for each position that it keeps.
 pub fn Loan.entry_count(self) -> Size {
@@ -49,38 +49,43 @@ pub fn Loan.entry_count(self) -> Size {
   }
 }
 
-// Records that some of the loan's positions are back, while others are still out.
-pub fn Loan.settle(edit self, positions: Positions) {
-  require positions.size() < @out_count()
+// Records that the origins from `start` up to `end` are back, while others of the loan are out.
+pub fn Loan.settle(edit self, origins: Origins, start: Size, end: Size) {
+  proved require start <= end <= origins.list().size and end - start < @counted()
+  spec places = origins.list()[start..end]
   spec was_awaited = (old self).is_valid()
-    and every position in positions.list() { (old self).awaits(position) }
-  claim @out_count() == (old self).out_count() - positions.list().size
+    and has_no_repeats(places)
+    and every place in places { (old self).awaits(place) }
+  claim @counted() == (old self).counted() - places.size
   claim if was_awaited { @is_valid() }
   claim every position: Int {
-    @awaits(position) == ((old self).awaits(position) and not positions.list().has(position))
+    @awaits(position) == ((old self).awaits(position) and not places.has(position))
   }
 
   match edit self {
     :spaced(loan) => {
-      proof removal_size(loan.out, positions.list())
-      loan.out_count -= positions.size()
-      loan.out = proof_only(loan.out.difference(SpecSet.of(positions.list())))
+      proof removal_size(loan.out, places)
+      loan.out_count -= end - start
+      loan.out = proof_only(loan.out.difference(SpecSet.of(places)))
     }
     :listed(loan) => {
-      positions.push_to(edit loan.returned)
+      if loan.returned is none { loan.returned = Box.of([]) }
+      edit returned = (loan.returned else never).value
+      for index in start..end { returned.push(origins.position_at(index)) }
 
       // Trimming visits the whole list, so it waits until most of that is back.
-      if loan.returned.size > loan.out_count() { loan.trim() }
+      if 2 * returned.size > loan.positions.size { loan.trim() }
     }
   }
 }
 
 // Drops the positions that are back, and frees their room.
 fn ListedLoan.trim(edit self) {
-  var kept = without(@positions, @returned)
-  kept.shrink_to_fit()
-  if kept.size != @out_count() { panic("a position returns once") }
-  self = ListedLoan { positions: kept, returned: [] }
+  left = @out_count()
+  returned = @returned.take() else return
+  @positions = without(@positions, returned.value)
+  @positions.shrink_to_fit()
+  if @positions.size != left { panic("a position returns once") }
 }
 
 // A flag for each position in a span is much quicker than a Set. At this many for each position
@@ -130,14 +135,22 @@ pub fn Loan.first_shared(self, other: Blocks) -> Size? {
 pub spec fn Loan.awaits(self, position: Int) -> Bool {
   match self {
     :spaced(loan) => loan.out.has(position)
-    :listed(loan) => loan.positions.has(position) and not loan.returned.has(position)
+    :listed(loan) => loan.list().has(position) and not loan.back().has(position)
   }
 }
 
 spec fn Loan.keeps(self, position: Int) -> Bool {
   match self {
     :spaced(loan) => loan.blocks.has(position)
-    :listed(loan) => loan.positions.has(position)
+    :listed(loan) => loan.list().has(position)
+  }
+}
+
+// This is `out_count`, for a `proved require`. If one calls ordinary code, a user's release fails.
+pub spec fn Loan.counted(self) -> Int {
+  match self {
+    :spaced(loan) => loan.out_count
+    :listed(loan) => loan.list().size - loan.back().size
   }
 }
 
@@ -145,15 +158,21 @@ spec fn Loan.keeps(self, position: Int) -> Bool {
 pub spec fn Loan.is_valid(self) -> Bool {
   match self {
     :spaced(loan) => loan.out_count == loan.out.size()
-    :listed(loan) => has_no_repeats(loan.returned)
-      and 2 * loan.returned.size <= loan.positions.size
-      and every position in loan.returned { loan.positions.has(position) }
+    :listed(loan) => has_no_repeats(loan.back())
+      and 2 * loan.back().size <= loan.list().size
+      and every position in loan.back() { loan.list().has(position) }
   }
 }
 
 // How many positions the loan lists.
 pub spec fn Loan.listed_count(self) -> Int {
-  if self is :listed(loan) { loan.positions.size + loan.returned.size } else { 0 }
+  if self is :listed(loan) { loan.list().size + loan.back().size } else { 0 }
+}
+
+spec fn ListedLoan.list(self) -> [Int] { @positions }
+
+spec fn ListedLoan.back(self) -> [Int] {
+  if @returned is some(returned) { returned.value } else { [] }
 }
 
 // Removing some of a set's members makes it smaller by their number.

@@ -18,13 +18,13 @@ pub type Origins { form: Form }
 // Only a joined piece can be of several loans, so only it takes room for a loan at each index. The
 // other cases repeat the forms of Positions. One case that held a Positions would need a second
 // tag, and make every piece 8 bytes larger.
-pub type Form =
+type Form =
   | strided(LoanNumber, Stride)
   | blocked(LoanNumber, Blocks)
   | listed(LoanNumber, List<Size>)
   | joined(List<Origin>)
 
-pub data Origin { position: Size, loan: LoanNumber }
+type Origin { position: Size, loan: LoanNumber }
 
 // Returns the origins of positions that are all out under one loan.
 pub fn Origins.new(loan: LoanNumber, take positions: Positions) -> Origins {
@@ -40,8 +40,6 @@ pub fn Origins.new(loan: LoanNumber, take positions: Positions) -> Origins {
   Origins { form }
 }
 
-pub fn Origins.into_form(take self) -> Form { take @form }
-
 pub fn Origins.size(self) -> Size {
   claim result == @list().size
 
@@ -54,7 +52,7 @@ pub fn Origins.size(self) -> Size {
 }
 
 pub fn Origins.position_at(self, index: Int) -> Size {
-  require 0 <= index < @size()
+  proved require 0 <= index < @list().size
   claim result == @list()[index]
 
   match @form {
@@ -62,6 +60,19 @@ pub fn Origins.position_at(self, index: Int) -> Size {
     :blocked(_, blocks) => blocks.at(index)
     :listed(_, list) => list[index]
     :joined(origins) => origins[index].position
+  }
+}
+
+// Returns the loan at an index, and the end of a stretch from there that's all of that loan. The
+// stretch is the rest of the piece, or just one index if the piece is joined.
+pub fn Origins.stretch_from(self, start: Size) -> (LoanNumber, Size) {
+  proved require start < @list().size
+  claim start < result.1 <= @size()
+  claim every index in start..result.1 { @loan_at(index) == result.0 }
+
+  match @form {
+    :strided(loan, _) | :blocked(loan, _) | :listed(loan, _) => (loan, @size())
+    :joined(origins) => (origins[start].loan, start + 1)
   }
 }
 

@@ -58,13 +58,6 @@ pub fn Positions.at(self, index: Int) -> Size {
   }
 }
 
-// Adds these positions to the end of a list.
-pub fn Positions.push_to(self, edit list: List<Size>) {
-  claim list == old list + @list()
-
-  for index in 0..@size() { list.push(@at(index)) }
-}
-
 // Returns the positions as blocks, of which a stride is one kind, unless they're kept as a list.
 pub fn Positions.as_blocks(self) -> Blocks? {
   claim if result is some(blocks) { @list() == blocks.list() } else { @has_list() }

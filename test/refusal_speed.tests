@@ -85,3 +85,11 @@ test "a distant clash among few loans is refused quickly, however much has come 
   // Every shape has that position, and a search for it would take over 100,000 steps.
   expect steps_to_refuse(array, select(shape, 16_000, 0).0, 15_990) <= 3000
 }
+
+test "a search past a part that's back starts at that part" (shape: Shape) {
+  var array = LendingArray(List.filled(size, 0))
+  var head = array.lend(Selection.range(15_980, 15_991))
+  _ = head.split_off(10)
+  array.give_back(head)
+  expect steps_to_refuse(array, select(shape, 16_000, 0).0, 15_990) <= 5000
+}
