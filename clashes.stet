@@ -7,7 +7,7 @@
 // 2. Compare the selection with each entry, to find the first position that may be out.
 // 3. If that one is back, though its loan is still open, search the slots from there.
 
-import ./blocks { Blocks }
+import ./blocks { Blocks, lists_its_runs }
 import ./ledger { Ledger }
 import ./positions { Positions }
 import ./slots { is_empty_at }
@@ -35,6 +35,7 @@ pub fn first_clash<T: Owned>(slots: [T?], ledger: Ledger, wanted: Positions) -> 
 
   blocks = blocks_to_compare(ledger, wanted) else return search(slots, wanted, 0, wanted.size())
   if search(slots, wanted, 0, early_looks(ledger, blocks)) is some(early) { return early }
+  proof lists_its_runs(blocks)
   shared = try ledger.first_shared(blocks)
   if is_empty_at(slots, shared) { return shared }
   search(slots, wanted, blocks.index_of(shared) else never, wanted.size())

@@ -1,7 +1,7 @@
 // The loans that an array has open, by number.
 
 import ./blocks { Blocks }
-import ./loan { Loan }
+import ./loan { Loan, NotOut, counts_what_is_out }
 import ./origins { LoanNumber, Origins }
 import ./positions { Positions, has_no_repeats }
 
@@ -47,13 +47,12 @@ pub fn Ledger.open(edit self, positions: Positions) -> LoanNumber {
 pub fn too_many_loans() -> never { panic("an array has made more loans than an Int can count") }
 
 // Records that a piece's positions are back.
-pub fn Ledger.settle(edit self, origins: Origins) {
+pub fn Ledger.settle(edit self, origins: Origins) fails NotOut {
   spec places = origins.list()
-  spec was_awaited = (old self).is_valid()
-    and has_no_repeats(places)
-    and every index, place in places { (old self).awaits(origins.loan_at(index), place) }
-  claim if was_awaited { @is_valid() }
-  claim @out_count() == (old self).out_count() - places.size
+  spec was_awaited = (old self).awaits_all(origins)
+  claim never panics
+  claim if was_awaited { succeeds and @is_valid() }
+  claim if succeeds { @out_count() == (old self).out_count() - places.size }
   claim if was_awaited {
     every other: LoanNumber, position: Int {
       if (old self).awaits(other, position) and not places.has(position) {
@@ -75,6 +74,7 @@ pub fn Ledger.settle(edit self, origins: Origins) {
     }
 
     (number, end) = origins.stretch_from(start)
+    prove if was_awaited { @can_settle(number, places[start..end]) }
     @settle_loan(number, origins, start, end)
     start = end
   }
@@ -82,15 +82,18 @@ pub fn Ledger.settle(edit self, origins: Origins) {
 
 // Records that the origins from `start` up to `end` are back, and closes their loan if they're its
 // last.
-fn Ledger.settle_loan(edit self, number: LoanNumber, origins: Origins, start: Size, end: Size) {
+fn Ledger.settle_loan(edit self, number: LoanNumber, origins: Origins, start: Size, end: Size)
+    fails NotOut {
   proved require start < end <= origins.list().size
   spec places = origins.list()[start..end]
-  spec was_awaited = (old self).is_valid()
-    and has_no_repeats(places)
-    and every place in places { (old self).awaits(number, place) }
-  claim if was_awaited { @is_valid() }
-  claim @out_count() == (old self).out_count() - places.size
-  claim every place in places { not @awaits(number, place) }
+  spec was_awaited = (old self).can_settle(number, places)
+  claim never panics
+  claim if was_awaited { succeeds and @is_valid() }
+  claim if succeeds { @out_count() == (old self).out_count() - places.size }
+  claim if succeeds {
+    every place in places { not @awaits(number, place) }
+  }
+
   claim if was_awaited {
     every other: LoanNumber, position: Int {
       if (old self).awaits(other, position) and not places.has(position) {
@@ -99,12 +102,16 @@ fn Ledger.settle_loan(edit self, number: LoanNumber, origins: Origins, start: Si
     }
   }
 
-  edit loan = @loans.get(number) else panic("a piece's loan is open")
-  left = Size.of(loan.out_count() - (end - start)) else panic("a position returns once")
+  prove if was_awaited { @awaits(number, places[0]) and @loans.has(number) }
+  edit loan = @loans.get(number) else fail NotOut {}
+  proof counts_what_is_out(loan, places)
+  prove if was_awaited { loan.out_count() >= end - start }
+  left = Size.of(loan.out_count() - (end - start)) else fail NotOut {}
   var dropped = loan.entry_count()
   if left == 0 {
     _ = @loans.swap_remove(number)
   } else {
+    prove if was_awaited { loan.can_settle(places) }
     loan.settle(origins, start, end)
     dropped -= loan.entry_count()
   }
@@ -155,6 +162,22 @@ spec fn entries_in(loans: [Loan]) -> Int {
 // Whether a position is out under this loan.
 pub spec fn Ledger.awaits(self, number: LoanNumber, position: Int) -> Bool {
   @loans.get(number) is some(loan) and loan.awaits(position)
+}
+
+// Whether the ledger is valid, and each of these origins is out under its loan and comes once.
+pub spec fn Ledger.awaits_all(self, origins: Origins) -> Bool {
+  opaque
+
+  @is_valid()
+    and has_no_repeats(origins.list())
+    and every index, place in origins.list() { @awaits(origins.loan_at(index), place) }
+}
+
+// Whether the ledger is valid, and each of these places is out under this loan and comes once.
+spec fn Ledger.can_settle(self, number: LoanNumber, places: [Int]) -> Bool {
+  opaque
+
+  @is_valid() and has_no_repeats(places) and every place in places { @awaits(number, place) }
 }
 
 // Whether a position is out under any loan.

@@ -156,7 +156,8 @@ pub fn LendingArray.give_back(edit self, take piece: Piece<T>) fails ForeignPiec
   (origins, items) = piece.into_parts()
   move_in(edit @slots, origins, items)
   @out_count -= origins.size()
-  @ledger.settle(origins)
+  prove if (old self).is_valid() and (old self).awaits(old piece) { @ledger.awaits_all(origins) }
+  @ledger.settle(origins) catch _ { panic("a piece's positions are out under its loans") }
 }
 
 pub fn LendingArray.is_lender_of(self, piece: Piece<T>) -> Bool { piece.lender == @id }

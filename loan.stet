@@ -22,6 +22,10 @@ type SpacedLoan { blocks: Blocks, out_count: Size, out: ProofOnly<SpecSet<Int>> 
 type ListedLoan { positions: List<Size>, returned: Box<List<Size>>? = none }
   claim has_no_repeats(@positions) and @back().size <= @positions.size
 
+// A position came back that its loan didn't have out. proved.stet shows that an array's own pieces
+// never cause this.
+pub data NotOut {}
+
 pub fn Loan.new(positions: Positions) -> Loan {
   claim result.is_valid() and result.out_count() == positions.list().size
   claim every position: Int { result.awaits(position) == positions.list().has(position) }
@@ -50,14 +54,15 @@ pub fn Loan.entry_count(self) -> Size {
 }
 
 // Records that the origins from `start` up to `end` are back, while others of the loan are out.
-pub fn Loan.settle(edit self, origins: Origins, start: Size, end: Size) {
+pub fn Loan.settle(edit self, origins: Origins, start: Size, end: Size) fails NotOut {
   proved require start <= end <= origins.list().size and end - start < @counted()
   spec places = origins.list()[start..end]
-  spec was_awaited = (old self).is_valid()
-    and has_no_repeats(places)
-    and every place in places { (old self).awaits(place) }
+  spec was_awaited = (old self).can_settle(places)
   claim @counted() == (old self).counted() - places.size
-  claim if was_awaited { @is_valid() }
+  claim never panics
+  claim if was_awaited { succeeds and @is_valid() }
+  claim @entry_count() <= (old self).entry_count()
+  claim if fails { @entry_count() == (old self).entry_count() }
   claim every position: Int {
     @awaits(position) == ((old self).awaits(position) and not places.has(position))
   }
@@ -71,7 +76,9 @@ pub fn Loan.settle(edit self, origins: Origins, start: Size, end: Size) {
     :listed(loan) => {
       if loan.returned is none { loan.returned = Box.of([]) }
       edit returned = (loan.returned else never).value
-      for index in start..end { returned.push(origins.position_at(index)) }
+      origins.push_positions(start, end, edit returned)
+
+      prove if was_awaited { loan.is_counted_right() }
 
       // Trimming visits the whole list, so it waits until most of that is back.
       if 2 * returned.size > loan.positions.size { loan.trim() }
@@ -80,12 +87,22 @@ pub fn Loan.settle(edit self, origins: Origins, start: Size, end: Size) {
 }
 
 // Drops the positions that are back, and frees their room.
-fn ListedLoan.trim(edit self) {
-  left = @out_count()
-  returned = @returned.take() else return
-  @positions = without(@positions, returned.value)
-  @positions.shrink_to_fit()
-  if @positions.size != left { panic("a position returns once") }
+fn ListedLoan.trim(edit self) fails NotOut {
+  claim if (old self).is_counted_right() { succeeds }
+  claim if fails { identical(self, old self) }
+  claim if succeeds {
+    @back().size == 0
+      and @list().size == (old self).list().size - (old self).back().size
+      and every position: Int { @list().has(position) == (old self).out().has(position) }
+  }
+
+  returned = @returned else return
+  var kept = without(@positions, returned.value)
+  kept.shrink_to_fit()
+  proof counts_the_rest(self)
+  prove SpecSet<Int>.of(kept) == @out()
+  if kept.size != @out_count() { fail NotOut {} }
+  self = ListedLoan { positions: kept }
 }
 
 // A flag for each position in a span is much quicker than a Set. At this many for each position
@@ -158,10 +175,15 @@ pub spec fn Loan.counted(self) -> Int {
 pub spec fn Loan.is_valid(self) -> Bool {
   match self {
     :spaced(loan) => loan.out_count == loan.out.size()
-    :listed(loan) => has_no_repeats(loan.back())
-      and 2 * loan.back().size <= loan.list().size
-      and every position in loan.back() { loan.list().has(position) }
+    :listed(loan) => loan.is_counted_right() and 2 * loan.back().size <= loan.list().size
   }
+}
+
+// Whether the loan is valid, and each of these places is out under it and comes once.
+pub spec fn Loan.can_settle(self, places: [Int]) -> Bool {
+  opaque
+
+  @is_valid() and has_no_repeats(places) and every place in places { @awaits(place) }
 }
 
 // How many positions the loan lists.
@@ -175,14 +197,50 @@ spec fn ListedLoan.back(self) -> [Int] {
   if @returned is some(returned) { returned.value } else { [] }
 }
 
+spec fn ListedLoan.out(self) -> SpecSet<Int> { SpecSet.of(@list()).difference(SpecSet.of(@back())) }
+
+// Whether each position that's back is one of the list's, and came back once.
+spec fn ListedLoan.is_counted_right(self) -> Bool {
+  opaque
+
+  has_no_repeats(@back()) and every position in @back() { @list().has(position) }
+}
+
+// A list has as many positions out as it has left when those that are back are taken away.
+proof fn counts_the_rest(loan: ListedLoan) {
+  claim if loan.is_counted_right() { loan.out().size() == loan.list().size - loan.back().size }
+
+  if loan.returned is some(returned) { removal_size(SpecSet.of(loan.list()), returned.value) }
+}
+
+// No more places can be out under a loan than its count, and if there are as many, that's all.
+pub proof fn counts_what_is_out(loan: Loan, places: [Int]) {
+  require every place in places { 0 <= place <= 1 << 56 }
+  claim if loan.can_settle(places) {
+    places.size <= loan.counted() and every position: Int {
+      if loan.awaits(position) and not places.has(position) { places.size < loan.counted() }
+    }
+  }
+
+  match loan {
+    :spaced(spaced) => removal_size(spaced.out, places)
+    :listed(listed) => {
+      counts_the_rest(listed)
+      removal_size(listed.out(), places)
+    }
+  }
+}
+
 // Removing some of a set's members makes it smaller by their number.
 proof fn removal_size(set: SpecSet<Int>, list: [Int]) {
-  require has_no_repeats(list), every position in list { 0 <= position <= 1 << 56 }
-  claim if every position in list { set.has(position) } {
+  require every position in list { 0 <= position <= 1 << 56 }
+  claim if has_no_repeats(list) and every position in list { set.has(position) } {
     set.difference(SpecSet.of(list)).size() == set.size() - list.size
   }
 
-  if list.last() is some(last) and every position in list { set.has(position) } {
+  if list.last() is some(last)
+      and has_no_repeats(list)
+      and every position in list { set.has(position) } {
     earlier = list[..list.size - 1]
     removal_size(set, earlier)
     prove set.difference(SpecSet.of(list)) == set.difference(SpecSet.of(earlier)).without(last)

@@ -76,6 +76,14 @@ pub fn Origins.stretch_from(self, start: Size) -> (LoanNumber, Size) {
   }
 }
 
+// Adds the positions from index `start` up to `end` to a list.
+pub fn Origins.push_positions(self, start: Size, end: Size, edit list: List<Size>) {
+  proved require start <= end <= @list().size
+  claim list == old list + @list()[start..end]
+
+  for index in start..end { list.push(@position_at(index)) }
+}
+
 // Returns the origins that are at these indexes.
 pub fn Origins.pick(self, indexes: Positions) -> Origins {
   proved require every index in indexes.list() { index < @list().size }
