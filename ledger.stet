@@ -64,7 +64,6 @@ pub fn Ledger.settle(edit self, origins: Origins) fails NotOut {
   var start: Size = 0
   while start < origins.size() {
     decreases origins.size() - start
-    invariant @out_count() == (old self).out_count() - start and start <= places.size
     invariant if was_awaited {
       @is_valid() and every other: LoanNumber, position: Int {
         if (old self).awaits(other, position) and not places[..start].has(position) {
@@ -188,8 +187,4 @@ pub spec fn Ledger.covers(self, position: Int) -> Bool {
 // What the ledger lists is in proportion to what's out.
 pub proof fn lists_little(ledger: Ledger) {
   claim if ledger.is_valid() { ledger.listed_count() <= 3 * ledger.out_count() }
-
-  if ledger.is_valid() {
-    sum_le(ledger.loans.values(), loan => loan.listed_count(), loan => 3 * loan.out_count())
-  }
 }

@@ -1,6 +1,8 @@
 // What an array keeps of one open loan, to know which positions it may still have out.
 
-import ./blocks { Blocks, lists_its_runs }
+part proofs/loan
+
+import ./blocks { Blocks }
 import ./origins { Origins }
 import ./positions { Positions, has_no_repeats }
 
@@ -31,7 +33,6 @@ pub fn Loan.new(positions: Positions) -> Loan {
   claim every position: Int { result.awaits(position) == positions.list().has(position) }
 
   blocks = positions.as_blocks() else return :listed(ListedLoan { positions: positions.to_list() })
-  proof lists_its_runs(blocks)
   spec out = SpecSet.of(blocks.list())
   :spaced(SpacedLoan { blocks, out_count: blocks.size, out: proof_only(out) })
 }
@@ -78,15 +79,13 @@ pub fn Loan.settle(edit self, origins: Origins, start: Size, end: Size) fails No
       edit returned = (loan.returned else never).value
       origins.push_positions(start, end, edit returned)
 
-      prove if was_awaited { loan.is_counted_right() }
-
       // Trimming visits the whole list, so it waits until most of that is back.
       if 2 * returned.size > loan.positions.size { loan.trim() }
     }
   }
 }
 
-// Drops the positions that are back, and frees their room.
+// Drops the positions that are back, and frees their room. That has to leave the count as it was.
 fn ListedLoan.trim(edit self) fails NotOut {
   claim if (old self).is_counted_right() { succeeds }
   claim if fails { identical(self, old self) }
@@ -105,8 +104,8 @@ fn ListedLoan.trim(edit self) fails NotOut {
   self = ListedLoan { positions: kept }
 }
 
-// A flag for each position in a span is much quicker than a Set. At this many for each position
-// that's removed, the flags take about as much room as the Set would.
+// A flag for each position from the lowest that's removed to the highest is much quicker than a
+// Set. If there would be more than this many for each that's removed, they'd take too much room.
 const flags_per_removal = 32
 
 // Returns a list's positions apart from some.
@@ -204,45 +203,4 @@ spec fn ListedLoan.is_counted_right(self) -> Bool {
   opaque
 
   has_no_repeats(@back()) and every position in @back() { @list().has(position) }
-}
-
-// A list has as many positions out as it has left when those that are back are taken away.
-proof fn counts_the_rest(loan: ListedLoan) {
-  claim if loan.is_counted_right() { loan.out().size() == loan.list().size - loan.back().size }
-
-  if loan.returned is some(returned) { removal_size(SpecSet.of(loan.list()), returned.value) }
-}
-
-// No more places can be out under a loan than its count, and if there are as many, that's all.
-pub proof fn counts_what_is_out(loan: Loan, places: [Int]) {
-  require every place in places { 0 <= place <= 1 << 56 }
-  claim if loan.can_settle(places) {
-    places.size <= loan.counted() and every position: Int {
-      if loan.awaits(position) and not places.has(position) { places.size < loan.counted() }
-    }
-  }
-
-  match loan {
-    :spaced(spaced) => removal_size(spaced.out, places)
-    :listed(listed) => {
-      counts_the_rest(listed)
-      removal_size(listed.out(), places)
-    }
-  }
-}
-
-// Removing some of a set's members makes it smaller by their number.
-proof fn removal_size(set: SpecSet<Int>, list: [Int]) {
-  require every position in list { 0 <= position <= 1 << 56 }
-  claim if has_no_repeats(list) and every position in list { set.has(position) } {
-    set.difference(SpecSet.of(list)).size() == set.size() - list.size
-  }
-
-  if list.last() is some(last)
-      and has_no_repeats(list)
-      and every position in list { set.has(position) } {
-    earlier = list[..list.size - 1]
-    removal_size(set, earlier)
-    prove set.difference(SpecSet.of(list)) == set.difference(SpecSet.of(earlier)).without(last)
-  }
 }

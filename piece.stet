@@ -202,6 +202,8 @@ pub fn Piece.cut(edit self, row_length: Int, height: Int, width: Int) -> List<Ti
   for number in 0..grid.tile_count() {
     invariant tiles.size == number and slots.size == origins.list().size
     invariant every earlier, tile in tiles { tile.is_cut_from(old self, grid, earlier) }
+
+    // Each tile's items are in the order that they had in the whole.
     invariant if (old self).is_valid() {
       every tile in tiles { tile.piece.indexes_in(old self).is_sorted() }
     }
