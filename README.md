@@ -1,5 +1,13 @@
 # lending
-An array that moves a range, every nth item, blocks, a tile or a list of positions out as a piece that a worker owns. It refuses loans that overlap, and puts each piece back where it belongs. Pieces can be divided further, joined, and returned in any order. Items are moved and never copied, so they can be of any type that holds no borrows and nothing that's declared `must finish`. An array of those doesn't compile, since an array or a piece can be dropped.
+This package lets several workers change parts of one array at the same time, without sharing it. The array moves a range, every nth item, blocks, a tile or a list of positions out as a piece that one worker owns. It refuses loans that overlap, and puts each piece back where it belongs. Pieces can be divided further, joined, and returned in any order. Items are moved and never copied.
+
+## Getting started
+1. Go to your program's folder. To make a new program in an empty folder, run `stet new . tool empty`.
+2. Run `stet add DIR local/lending`, where DIR is this package's folder.
+3. In your package.stet, add the indented line `  may use Random` below the entry for `local/lending`. Each array knows its pieces by a random id.
+4. Put the program below in src/main.stet, and run `stet run`.
+
+It lends two pieces, has three workers multiply their items by ten, gives the pieces back and recovers the whole array.
 
 ```stet
 import local/lending { LendingArray, Selection }
@@ -25,7 +33,7 @@ fn main() {
 }
 ```
 
-Add it to a program with `stet add DIR local/lending`, where DIR is this folder. Then write `may use Random` below its entry in package.stet, since each array knows its pieces by a random id. demo/main.stet is another program to start from.
+demo/main.stet is another program to start from. Read "Limits" before you write your own.
 
 ## A picture, by tiles
 Lend a rectangle of a picture as a tile, or cut a piece into tiles for several workers.
@@ -53,6 +61,14 @@ fn main() {
   // [0, 0, 0, 0, 0, 0, 0]
 }
 ```
+
+## Limits
+- **A piece that's dropped is lost for good.** Its positions stay out, so they can't be lent again, and the array can't be recovered. Nothing stops you from dropping one, such as the piece that a refused `join` or `give_back` hands back. Passing on a failure while you hold a piece drops it too, and "Two loans at once" shows what to do instead.
+- **Neither a piece nor an array can be copied,** so giving a piece back twice doesn't compile.
+- **An item can't hold a borrow, or anything that's declared `must finish`.** An array of those doesn't compile, since an array or a piece can be dropped. Items can be of any other type.
+- **One function can't pass on the failures of two item types.** "Arrays of different item types" shows a way round that.
+- **Two arrays must not get the same id.** An id has 122 random bits, so that's very unlikely to happen by chance. But two arrays that are made under providers of `Random` with the same seed accept each other's pieces, and then mix up their items or panic. So in a test, make them all under one fake. To keep a program from providing its own, put `nobody may use Random.implement` below `limits` in its package.stet.
+- **An index that's outside a piece panics,** in `position` or `split_off`, and so does dealing into no pieces.
 
 ## Two loans at once
 **Any failure that a function passes on drops the pieces that it has in hand.** Their items are gone, and the array can never be recovered. That goes for a refused `lend`, `extract` or `cut` and for your own failures, and the compiler doesn't warn of it. So while you hold a piece, catch each failure, and give the piece back before you pass that on.
@@ -143,6 +159,8 @@ fn main() {
 ```
 
 ## Calls
+A selection says which positions you want. Nothing is checked until you use it.
+
 | Selection | What it selects |
 |-|-|
 | `Selection.range(start, end)` | From `start` up to `end`, which is left out. |
@@ -150,6 +168,8 @@ fn main() {
 | `Selection.blocks(width, step, start: 0, end: none)` | `width` neighbors from `start`, and again every `step`. `end`, or else the end of the array, cuts the last run short. |
 | `Selection.tile(row_length, rows, columns)` | The positions `row * row_length + column`, row by row. `rows` and `columns` are each `(start, end)`, and the end is left out. The array's last row may be short. |
 | `Selection.positions(list)` | Those positions, in that order. |
+
+A selection that can't be had is refused for one of these reasons.
 
 | Refusal | Why |
 |-|-|
@@ -163,6 +183,8 @@ fn main() {
 | `:column_out_of_bounds(column)` | That's the tile's lowest column that's below 0, or at or past the row length. |
 | `:row_out_of_bounds(row)` | That's the lowest row in which the tile has a position that doesn't exist. |
 
+The array lends pieces and takes them back.
+
 | LendingArray | What it does |
 |-|-|
 | `LendingArray.new(items)` | Takes over a List. |
@@ -172,6 +194,8 @@ fn main() {
 | `recover()` | Ends the array and returns its List. If a position is out, it fails with a StillOut, which has that `position` and the `array`. |
 | `get(position)` | Returns an item that isn't out, which you can change in place. |
 | `size()`, `out_count`, `is_out(position)`, `is_lender_of(piece)` | Say how things stand. |
+
+A piece is divided by its own indexes, which start at 0, and not by the array's positions. So the "position" that a refused `extract` names is an index too, and a Tile's `row` and `column` are counted in the piece that was cut.
 
 | Piece | What it does |
 |-|-|
@@ -183,19 +207,38 @@ fn main() {
 | `cut(row_length, height, width)` | Moves all the items into Tiles, left to right and then top to bottom, and leaves the piece empty. Those at the right and bottom edges are smaller where they have to be. A Tile has a `piece`, its first `row` and `column`, and its `height` and `width`. It fails with a CutRefusal, and the piece is as it was: `:bad_row_length(n)`, `:bad_height(n)` or `:bad_width(n)` for a number below 1, or `:short_row(items_left_over)`. |
 | `join(other)` | Moves the other piece's items to the end of this one, and uses that piece up. Every item keeps its position, so nothing is sorted. The pieces can be of different loans, and either can be empty. If different arrays lent them, even if one is empty, it fails with a ForeignPiece, whose `piece` is `other` again, and this piece is as it was. |
 
-A piece is divided by its own indexes, which start at 0, and not by the array's positions, so the "position" that a refused `extract` names is an index too, and a Tile's `row` and `column` are counted in the piece that was cut. Neither a piece nor an array can be copied, so giving a piece back twice doesn't compile. If you drop a piece, or pass on a failure while you hold one, its positions stay out, and the array can't be recovered.
-
 ## Cost
-Lending takes time in proportion to the piece, and so does giving back, on average. `deal`, `extract` and `cut` take it in proportion to the piece that's divided. `split_off` takes it in proportion to the new piece, on average, so cut many chunks from the end and not from the front. `join` takes it in proportion to the piece that's joined on, on average, apart from listing the first piece's positions once. So gathering many pieces takes time in proportion to all their items if you join each onto the first, and not the growing piece onto each. A piece keeps room for at most twice its items. A refused `recover` searches the array, so to see whether everything is back, test `out_count == 0`.
+### Advice
+- To cut many chunks from a piece, split them from its end and not from its front.
+- To gather many pieces, join each onto the first, and not the growing piece onto each. That takes time in proportion to all their items.
+- To cut a whole picture into tiles, lend it as a range, so that the tiles needn't list their positions.
+- To see whether everything is back, test `out_count == 0`, since a refused `recover` searches the array.
 
-An array and its pieces take room in proportion to the array's size and the number of pieces, however many positions have been lent and have come back. The array keeps a copy of each list that's out, and drops the positions that are back once they outnumber the rest. It also keeps room for as many loans as it has had open at once, which is never more than its size.
+### Time
+| Call | It takes time in proportion to |
+|-|-|
+| `lend` | The piece, once the selection has been checked for a clash. |
+| `give_back` | The piece, on average. |
+| `deal`, `extract` and `cut` | The whole piece that's divided. |
+| `split_off` | The new piece, on average. |
+| `join` | The piece that's joined on, on average, apart from listing the first piece's positions once. |
 
-A loan of a range, a stride, blocks or a tile takes the same room for its positions however many it has, and so does a tile that's cut from a range. Other tiles that are cut, and parts that are divided from blocks or a tile, may take 8 bytes for each position. So to cut a whole picture, lend it as a range. A joined piece, and any part of one, takes 16 bytes for each position.
+However much is out, refusing a range, a stride, blocks or a tile takes time at most in proportion to how far into it the clash is. The array looks at the selection's first few positions, and then finds a more distant clash by arithmetic. That makes one comparison for each such loan that's out, however many runs either has and however wide they are, and one for each position of a list that's out.
 
-A range, a stride, blocks or a tile is compared by arithmetic with each of those that's out, and with each position of a list that's out, so finding a clash doesn't depend on how many runs they have, or how wide those are. Before that, the array looks at the selection's first few positions: one for every 2 loans or every 32 comparisons, whichever is more. It searches the rest only if the selection is a list, if it has fewer positions than those comparisons, or if it meets a part that's back of a loan that's still open. So however much is out, and however long one of those selections is, refusing it takes time at most in proportion to how far into it the clash is.
+The array searches the selection's positions instead if the selection is a list, if it has fewer positions than there would be comparisons, or from where it meets a part that's back of a loan that's still open. clashes.stet has the details.
+
+### Room
+An array and its pieces take room in proportion to the array's size and the number of pieces, however many positions have been lent and have come back. A piece keeps room for at most twice its items. The array keeps a copy of each list that's out, and drops the positions that are back once they outnumber the rest. It also keeps room for as many loans as it has had open at once, which is never more than its size.
+
+| Piece | The room for its positions |
+|-|-|
+| A loan of a range, a stride, blocks or a tile, or a tile that's cut from a range | It's the same however many there are. |
+| A list, any other tile that's cut, or a part that's divided from blocks, a tile or a list | It may be 8 bytes for each. |
+| What `extract` leaves, and sometimes what it takes | It's 8 bytes for each. |
+| A joined piece, or any part of one | It's 16 bytes for each. |
 
 ## What's proved
-proved.stet has these for an array and all of its pieces, through any series of loans, divisions, cuts, joins, returns and writes through `items()` or `get`:
+proved.stet proves these of an array and all of its pieces, through any series of loans, divisions, cuts, joins, returns and writes through `items()` or `get`:
 - No position is in two pieces at once, or twice in one.
 - A selection that's well formed and inside the array is lent unless a piece has one of its positions. A clash names the first such position in the selection's order, and is only reported if the selection has no fault of its own.
 - Each position has the item that was last written to it, or else the one that it started with, whether it's in the array or in a piece. `get` reaches an item exactly when no piece has its position.
@@ -215,12 +258,31 @@ These are proved of each call:
 - A refused call changes nothing, gives a reason that's true, and hands back the piece or array that it was given. `:out_of_bounds` and `:repeated` name the selection's first position that's at fault, a tile's refusal names its lowest such column or row, and StillOut names the lowest position that's out.
 - A piece is accepted exactly when it carries the array's id.
 
-Where the proofs stop:
-- They suppose that no piece is dropped. A dropped piece still counts as having its positions, so they can't be lent again, and the array can't be recovered. Nothing stops you from dropping one, such as the piece that a refused `join` or `give_back` hands back.
-- They're checked for items of Int. Items of Text, optional items and items that can't be copied are tested.
-- They suppose that two arrays have different ids, which is a matter of chance. A test shows that each of an id's 122 random bits counts. But two arrays that are made under providers of `Random` with the same seed accept each other's pieces, and then mix up their items or panic. So in a test, make them all under one fake. To keep a program from providing its own, put `nobody may use Random.implement` below `limits` in its package.stet.
-- They suppose that a user can't copy a piece or an array, make a piece, or change the fields of either. The compiler enforces that, and test/misuse.sh tests that it rejects such programs in a project that has added the package.
+The proofs stop at these points:
+- They suppose that no piece is dropped. A dropped piece still counts as having its positions.
+- They're checked for items of Int.
+- They suppose that two arrays have different ids, which is a matter of chance.
+- They suppose that a user can't copy a piece or an array, make a piece, or change the fields of either. The compiler enforces that.
 
-Only tested, mostly against a plain model: the defaults of `every_nth` and `blocks`, the messages, that a distant clash is found without visiting the positions before it, that an early one is refused quickly, how long a cut, a join or a return takes, how many bytes an array or a piece keeps, the examples above, and use from several tasks or threads.
+That an index is inside its piece, and that `deal` is asked for at least one piece, is checked at run time.
 
-Checked at run time: an index that's outside a piece, or dealing into no pieces, panics.
+## What's only tested
+Many of the tests compare the package with a plain model. Only the tests check these:
+- Items can be of Text, be optional, or be of a type that can't be copied.
+- Each of an id's 122 random bits counts.
+- The compiler rejects a program that would copy or forge a piece or an array, in a project that has added the package.
+- `every_nth` and `blocks` have the defaults that the table gives, and each failure has its message.
+- A distant clash is found without visiting the positions before it, and an early one is refused quickly.
+- A cut, a join and a return take the time that "Cost" says, and an array and its pieces keep no more bytes than it says.
+- Several tasks or threads can use the package at once.
+- The examples on this page run as they're shown, and a program that uses the package can be released.
+
+## Running the proofs and tests
+Run these in the package's folder. Each takes a minute or two.
+
+```sh
+stet prove --thorough
+stet test --thorough --scripts
+```
+
+While you work, `stet test` runs a quicker set, without the scripts. AGENTS.md says where the code and the tests of each subject are.

@@ -31,7 +31,7 @@ test_example() {
   stet test --thorough src/main.tests > errors 2>&1 || { cat errors; status=1; }
 }
 
-example '# lending' <<'END'
+example '## Getting started' <<'END'
 position 6 is already out in another piece
 [0, 10, 20, 3, 40, 5, 60, 70]
 END
