@@ -106,16 +106,15 @@ fn Ledger.settle_loan(edit self, number: LoanNumber, origins: Origins, start: Si
   proof counts_what_is_out(loan, places)
   prove if was_awaited { loan.out_count() >= end - start }
   left = Size.of(loan.out_count() - (end - start)) else fail NotOut {}
-  var dropped = loan.entry_count()
-  if left == 0 {
-    _ = @loans.swap_remove(number)
-  } else {
-    prove if was_awaited { loan.can_settle(places) }
+  prove if was_awaited { loan.can_settle(places) }
+  dropped = if left > 0 {
     loan.settle(origins, start, end)
-    dropped -= loan.entry_count()
+  } else {
+    (@loans.swap_remove(number) else never).entry_count()
   }
 
-  @entry_count -= dropped
+  // Most parts drop none, and are measurably quicker for skipping the wide subtraction.
+  if dropped > 0 { @entry_count -= dropped }
 }
 
 // Returns the lowest position that some blocks share with any open loan.

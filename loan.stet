@@ -55,15 +55,15 @@ pub fn Loan.entry_count(self) -> Size {
 }
 
 // Records that the origins from `start` up to `end` are back, while others of the loan are out.
-pub fn Loan.settle(edit self, origins: Origins, start: Size, end: Size) fails NotOut {
+// Returns how many entries that drops.
+pub fn Loan.settle(edit self, origins: Origins, start: Size, end: Size) -> Size fails NotOut {
   proved require start <= end <= origins.list().size and end - start < @counted()
   spec places = origins.list()[start..end]
   spec was_awaited = (old self).can_settle(places)
   claim @counted() == (old self).counted() - places.size
   claim never panics
   claim if was_awaited { succeeds and @is_valid() }
-  claim @entry_count() <= (old self).entry_count()
-  claim if fails { @entry_count() == (old self).entry_count() }
+  claim @entry_count() == (old self).entry_count() - if succeeds { result } else { 0 }
   claim every position: Int {
     @awaits(position) == ((old self).awaits(position) and not places.has(position))
   }
@@ -73,6 +73,7 @@ pub fn Loan.settle(edit self, origins: Origins, start: Size, end: Size) fails No
       proof removal_size(loan.out, places)
       loan.out_count -= end - start
       loan.out = proof_only(loan.out.difference(SpecSet.of(places)))
+      0
     }
     :listed(loan) => {
       if loan.returned is none { loan.returned = Box.of([]) }
@@ -80,7 +81,10 @@ pub fn Loan.settle(edit self, origins: Origins, start: Size, end: Size) fails No
       origins.push_positions(start, end, edit returned)
 
       // Trimming visits the whole list, so it waits until most of that is back.
-      if 2 * returned.size > loan.positions.size { loan.trim() }
+      back = returned.size
+      if 2 * back <= loan.positions.size { return 0 }
+      loan.trim()
+      back
     }
   }
 }
